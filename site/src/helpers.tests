@@ -1,0 +1,37 @@
+import ./frame { Place }
+import ./tree { Tree }
+import ./varieties { Variety }
+
+// A plain tree with branches in these places, which have to be given from the trunk outward.
+pub fn plain_tree(places: [Place]) -> Tree {
+  var tree = Tree()
+  for place in places { tree.sprout(place) }
+  tree
+}
+
+pub fn places_of(tree: Tree) -> List<Int> {
+  var places = List<Int>()
+  for place in 0..frame.place_count {
+    if tree.has(place) { places.push(place) }
+  }
+
+  places
+}
+
+// Makes a patchwork from generated values. Each place gets the next of the woods, if that takes.
+pub fn patchwork(woods: [(Variety, Variety?)], cuts: [Place]) -> Tree {
+  var tree = Tree()
+  if woods.is_empty() { return tree }
+  for place in 1..frame.place_count {
+    (twig, bridge) = woods[place % woods.size]
+    tree.graft(place, twig, bridge) catch _ {
+      if tree.has(frame.below(place)) { tree.sprout(place) }
+    }
+  }
+
+  for place in cuts {
+    if place != frame.trunk { tree.cut(place) }
+  }
+
+  tree
+}

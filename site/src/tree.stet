@@ -1,0 +1,113 @@
+// The tree's wood, and the only ways in which it can change.
+import json { Json }
+import ./frame { Place, below, carries, fork_count, place_count, trunk }
+import ./joins { are_compatible }
+import ./varieties { Variety }
+
+pub data Branch {
+  wood: Variety,
+  bridge: Variety? = none,
+  is_tied: Bool = false,
+  has_starved: Bool = false,  // It starved last summer, so another like that will kill it.
+}
+
+// Says that the pieces which touch at the foot of a branch are compatible.
+fn is_knit(stock: Branch?, branch: Branch) -> Bool {
+  stock is some(under) and match branch.bridge {
+    none => are_compatible(under.wood, branch.wood)
+    some(piece) => are_compatible(under.wood, piece) and are_compatible(piece, branch.wood)
+  }
+}
+
+pub type Tree { pub readonly branches: List<Branch?> } where branches.size == place_count
+  claim @branches[trunk] is some(stem) and stem.wood == :plain
+  // Every branch grows from another, and no two pieces touch unless they're compatible.
+  claim every place in 1..place_count {
+    if @branches[place] is some(branch) { is_knit(@branches[below(place)], branch) }
+  }
+
+pub Tree is Json
+
+pub type Refusal = is_trunk | nothing_there | incompatible
+
+// A trunk with nothing on it.
+pub fn Tree.new() -> Tree {
+  var branches = List<Branch?>.filled(place_count, none)
+  branches[trunk] = Branch { wood: :plain }
+  Tree { branches }
+}
+
+pub fn Tree.has(self, place: Place) -> Bool { @branches[place] is not none }
+
+pub fn Tree.wood(self, place: Place) -> Variety? { @branches[place]?.wood }
+
+// The wood that a branch in this place grows on, or would grow on.
+pub fn Tree.stock(self, place: Place) -> Variety? {
+  if place == trunk { none } else { @wood(below(place)) }
+}
+
+pub fn Tree.is_fork(self, place: Place) -> Bool {
+  if place >= fork_count { return false }
+  @branches[frame.first_above(place)..frame.end_above(place)].any(branch => branch is not none)
+}
+
+// A tip is a branch that nothing grows from. The tips are what bear fruit.
+pub fn Tree.is_tip(self, place: Place) -> Bool { @has(place) and not @is_fork(place) }
+
+pub fn Tree.grows(self, variety: Variety) -> Bool {
+  @branches.any(branch => branch?.wood == variety)
+}
+
+// Takes off a branch and all that it carries.
+pub fn Tree.cut(edit self, place: Place) {
+  require place != trunk
+  claim every other in 0..place_count {
+    @branches[other]
+      == if other == place or carries(place, other) { none } else { old @branches[other] }
+  }
+
+  for other in 0..place_count {
+    if other == place or carries(place, other) { @branches[other] = none }
+  }
+}
+
+// Sets a twig in a place, after cutting off whatever was there.
+pub fn Tree.graft(edit self, place: Place, twig: Variety, bridge: Variety?) {
+  claim succeeds == ((old self).stock(place) is some(under) and joins.takes(under, bridge, twig))
+  claim if fails {
+    identical(self, old self)
+  } else {
+    @branches[place] == Branch { wood: twig, bridge }
+  }
+
+  claim every other in 0..place_count {
+    other == place or carries(place, other) or @branches[other] == old @branches[other]
+  }
+
+  if place == trunk { fail Refusal.is_trunk }
+  stock = @stock(place) else fail Refusal.nothing_there
+  if not joins.takes(stock, bridge, twig) { fail Refusal.incompatible }
+  @cut(place)
+  @branches[place] = Branch { wood: twig, bridge }
+}
+
+// Grows a new shoot, which is the same wood as the branch that it comes from.
+pub fn Tree.sprout(edit self, place: Place) {
+  require not @has(place) and @has(below(place))
+  claim @wood(place) == old @wood(below(place))
+  claim every other in 0..place_count { other == place or @branches[other] == old @branches[other] }
+
+  @branches[place] = Branch { wood: @wood(below(place)) else never }
+}
+
+pub fn Tree.set_tied(edit self, place: Place, is_tied: Bool) {
+  claim every other in 0..place_count { @wood(other) == old @wood(other) }
+
+  if edit @branches[place] is some(branch) { branch.is_tied = is_tied }
+}
+
+pub fn Tree.set_starved(edit self, place: Place, has_starved: Bool) {
+  claim every other in 0..place_count { @wood(other) == old @wood(other) }
+
+  if edit @branches[place] is some(branch) { branch.has_starved = has_starved }
+}
