@@ -1,0 +1,96 @@
+// How the sap from the roots is divided at each fork.
+import ./frame {
+  Fork, Height, Place, below, end_above, first_above, fork_count, place_count, trunk,
+}
+import ./joins { Percent }
+import ./tree { Tree }
+
+// The three things that decide a branch's share at its fork.
+pub data Pull { vigor: Size, height: Height, quality: Percent }
+
+pub fn Pull.strength(self) -> Size { @vigor * @height * @quality }
+
+// A branch has the vigor of its wood, and one more for each branch that it carries.
+pub fn pull_of(tree: Tree, place: Place) -> Pull? {
+  // No living branch is ever shut out of its fork.
+  claim (result is some(pull) and pull.strength() > 0) == (place != trunk and tree.has(place))
+
+  branch = try tree.branches[place]
+  stock = try tree.stock(place)
+  height = frame.height(place)
+  Pull {
+    vigor: branch.wood.vigor + count_carried(tree, place),
+    height: if branch.is_tied { height.ceil_div(2) } else { height },
+    quality: joins.quality(stock, branch.bridge, branch.wood),
+  }
+}
+
+fn count_carried(tree: Tree, place: Place) -> Size {
+  if place >= fork_count { return 0 }
+  var count: Size = 0
+  for above in first_above(place)..end_above(place) {
+    if tree.has(above) { count += 1 + count_carried(tree, above) }
+  }
+
+  count
+}
+
+// Shares out whole units in proportion to the strengths. What can't be shared evenly stays behind.
+pub fn divide(arriving: Size, strengths: [Size]) -> List<Size> {
+  spec whole = strengths.sum()
+  claim result.size == strengths.size
+  claim result.sum() <= arriving
+  claim every i, share in result {
+    share == if whole == 0 { 0 } else { arriving * strengths[i] / whole }
+  }
+
+  // Rounding never costs a branch a whole unit, so refusing to share would not do.
+  claim if whole > 0 { result.sum() > arriving - strengths.size }
+
+  total = strengths.sum()
+  var shares = List<Size>()
+  for at, strength in strengths {
+    invariant total > 0 or shares.sum() == 0
+    invariant total == 0
+      or 0 <= arriving * strengths[..at].sum() - shares.sum() * total <= at * (total - 1)
+
+    shares.push(if total == 0 { 0 } else { arriving * strength / total })
+  }
+
+  shares
+}
+
+fn strengths_above(tree: Tree, fork: Fork) -> List<Size> {
+  claim result.size == end_above(fork) - first_above(fork)
+  claim every i, strength in result { (strength > 0) == tree.has(first_above(fork) + i) }
+
+  first = first_above(fork)
+  List.filled_by(end_above(fork) - first, i => pull_of(tree, first + i)?.strength() else 0)
+}
+
+// The units of sap that run through each place in one summer.
+pub type Flow { pub readonly units: List<Size> } where units.size == place_count
+  // The units that leave a fork never exceed those that arrive.
+  claim every fork in 0..fork_count {
+    @units[first_above(fork)..end_above(fork)].sum() <= @units[fork]
+  }
+
+pub fn flow(tree: Tree, from_roots: Size) -> Flow {
+  claim result.units[trunk] == from_roots
+  claim every place in 0..place_count { tree.has(place) or result.units[place] == 0 }
+
+  // The numbering of places means that each fork's shares come next in the list.
+  var units: List<Size> = [from_roots]
+  for fork in 0..fork_count {
+    invariant units.size == (if fork == 0 { 1 } else { 2 * fork + 2 })
+      and units[trunk] == from_roots
+    invariant every place in 0..units.size { tree.has(place) or units[place] == 0 }
+    invariant every done in 0..fork {
+      units[first_above(done)..end_above(done)].sum() <= units[done]
+    }
+
+    units.append(divide(units[fork], strengths_above(tree, fork)))
+  }
+
+  Flow { units }
+}
