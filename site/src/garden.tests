@@ -1,0 +1,32 @@
+import ./joins
+
+test "each of the twelve arrives once, by the fifth winter" (garden: Garden) {
+  arrivals = garden.arrivals()
+  expect arrivals.size == 5
+  expect arrivals.flat_map(twigs => twigs).sorted_by(twig => Int(twig)) == varieties.twelve
+}
+
+test "the first winter's twigs all take on the plain tree" (garden: Garden) {
+  gifts = garden.gifts(1, garden.first_tree())
+  expect gifts.size == 3 and gifts.all(twig => joins.takes(:plain, none, twig))
+}
+
+test "a twig is brought again until it's on the tree" (garden: Garden) {
+  var tree = garden.first_tree()
+  [first, second, third] = garden.gifts(1, tree) else panic("three twigs come first")
+  tree.graft(4, first, none)
+  tree.graft(5, third, none)
+  expect garden.gifts(1, tree) == [second]
+  expect garden.gifts(2, tree) == [second] + garden.arrivals()[1]
+}
+
+test "the wishes are three different delicate apples" (garden: Garden) {
+  wishes = garden.wishes()
+  expect Set.of(wishes).size == 3 and wishes.all(wish => wish.is_delicate())
+}
+
+test "the first tree has ten plain tips" (garden: Garden) {
+  tree = garden.first_tree()
+  expect List.filled_by(frame.place_count, place => tree.is_tip(place)).count(it => it) == 10
+  expect not varieties.twelve.any(variety => tree.grows(variety))
+}
