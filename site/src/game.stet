@@ -1,0 +1,115 @@
+// One game, from the first winter to the last autumn.
+import json { Json }
+import ./garden { Garden, Year, last_year }
+import ./growth
+import ./harvest { Summer }
+import ./jobs { Job }
+import ./tree { Tree }
+import ./varieties { Variety, twelve }
+
+// Each job takes one of the winter's fine days.
+pub const days_per_winter = 4
+
+pub data Day { job: Job, tree: Tree }
+
+// A page of the album. The harvest is worked out again from this whenever it's shown.
+pub data Autumn { tree: Tree, from_roots: u16 }
+
+pub fn Autumn.summer(self) -> Summer { harvest.summer(@tree, @from_roots) }
+
+pub type Game {
+  pub readonly garden: Garden,
+  pub readonly untended: Tree,  // The tree as this winter found it.
+  pub readonly days: List<Day> = [],
+  pub readonly album: List<Autumn> = [],
+  pub readonly is_winter: Bool = true,
+}
+  claim @days.size <= days_per_winter
+  claim if @is_winter { @album.size < last_year } else { 1 <= @album.size <= last_year }
+
+pub Game is Json
+
+pub fn Game.new(garden: Garden) -> Game { Game { garden, untended: garden.first_tree() } }
+
+pub fn Game.year(self) -> Year {
+  if @is_winter { @album.size + 1 } else { @album.size }
+}
+
+pub fn Game.tree(self) -> Tree { @days.last()?.tree else @untended }
+
+pub fn Game.days_left(self) -> Size {
+  if @is_winter { days_per_winter - @days.size } else { 0 }
+}
+
+// The summer that a tree would have this year. Nothing is left to chance, so this is exact.
+pub fn Game.forecast(self, tree: Tree) -> Summer { harvest.summer(tree, @garden.root_sap(@year())) }
+
+pub fn Game.gifts(self) -> List<Variety> { @garden.gifts(@year(), @untended) }
+
+// The neighbors' twigs that haven't been used yet.
+pub fn Game.basket(self) -> List<Variety> {
+  @gifts().filter(gift => not @days.any(day => day.job is :graft(_, twig, _) and twig == gift))
+}
+
+// What has had a summer on the tree gives as many cuttings as are wanted.
+pub fn Game.cuttings(self) -> List<Variety> { twelve.filter(variety => @untended.grows(variety)) }
+
+pub fn Game.twigs(self) -> List<Variety> { @basket() + @cuttings() }
+
+// A bridge is so short that an offcut will do, and so it uses up no twig.
+pub fn Game.bridges(self) -> List<Variety> { [Variety.plain] + @gifts() + @cuttings() }
+
+// The tree as a job would leave it, or none if the job can't be done now.
+pub fn Game.try_out(self, job: Job) -> Tree? {
+  if @days_left() == 0 { return none }
+  if job is :graft(_, twig, bridge) {
+    if not @twigs().has(twig) { return none }
+    if bridge is some(piece) and not @bridges().has(piece) { return none }
+  }
+
+  job.done_to(@tree())
+}
+
+pub fn Game.work(edit self, job: Job) -> Bool {
+  claim if result { @days.size == old @days.size + 1 } else { identical(self, old self) }
+
+  tree = @try_out(job) else return false
+  @days.push(Day { job, tree })
+  true
+}
+
+// Takes back the winter's latest job.
+pub fn Game.undo(edit self) { _ = @days.pop() }
+
+// Passes from winter to autumn.
+pub fn Game.ripen(edit self) {
+  // The harvest is from the tree as the gardener left it, and earlier ones stay as they were.
+  claim if old @is_winter {
+    @album.size == old @album.size + 1
+      and @album[..old @album.size] == old @album
+      and @album.last()?.tree == old @tree()
+  } else {
+    identical(self, old self)
+  }
+
+  if not @is_winter { return }
+  autumn = Autumn { tree: @tree(), from_roots: u16(@garden.root_sap(@year())) }
+  @untended = growth.after(autumn.summer())
+  @days = []
+  @album.push(autumn)
+  @is_winter = false
+}
+
+pub fn Game.begin_winter(edit self) {
+  if not @is_over() { @is_winter = true }
+}
+
+// Those of the twelve that have been picked in any year.
+pub fn Game.tasted(self) -> List<Variety> {
+  picked = @album.flat_map(autumn => autumn.summer().ripe())
+  twelve.filter(variety => picked.has(variety))
+}
+
+pub fn Game.is_won(self) -> Bool { @album.last()?.summer().ripe().size == twelve.size }
+
+pub fn Game.is_over(self) -> Bool { @album.size == last_year or @is_won() }

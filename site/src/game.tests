@@ -1,0 +1,72 @@
+fn new_game() -> Game { Game(Garden { seed: 1 }) }
+
+fn pass_year(edit game: Game) {
+  game.ripen()
+  game.begin_winter()
+}
+
+test "a winter has four days, and undo gives one back" {
+  var game = new_game()
+  for place in [4, 5, 6, 7] { expect game.work(:prune(place)) }
+  expect not game.work(:prune(8))
+  game.undo()
+  expect game.tree().has(7) and game.work(:prune(8))
+}
+
+test "a gift is grafted once, and gives cuttings after a summer" {
+  var game = new_game()
+  twig = game.basket()[0]
+  expect game.work(:graft(4, twig, none)) and not game.work(:graft(5, twig, none))
+  expect not game.basket().has(twig) and game.cuttings() == []
+  pass_year(edit game)
+  expect game.work(:graft(5, twig, none)) and game.work(:graft(6, twig, none))
+}
+
+test "a twig or a bridge that nobody has brought can't be used" {
+  var game = new_game()
+  expect not game.work(:graft(4, :thunderhead, none))
+  expect not game.work(:graft(4, game.basket()[0], :thunderhead))
+  expect game.work(:graft(4, game.basket()[0], :plain))
+}
+
+test "nothing can be done in autumn, and a harvest isn't picked twice" {
+  var game = new_game()
+  expect game.work(:prune(4))
+  game.ripen()
+  picked = game
+  game.ripen()
+  game.undo()
+  expect not game.work(:prune(5))
+  expect game == picked and game.year() == 1
+}
+
+test "the game ends with its twelfth autumn" {
+  var game = new_game()
+  for _ in 0..11 { pass_year(edit game) }
+  expect game.year() == 12 and not game.is_over()
+  pass_year(edit game)
+  expect game.is_over() and not game.is_winter and not game.is_won() and game.tasted() == []
+}
+
+type Step = work(Job) | undo | ripen | begin_winter
+
+test "whatever is done, the harvest is the forecast and the game reads back" (
+  garden: Garden,
+  steps: List<Step>,
+) {
+  var game = Game(garden)
+  for step in steps {
+    match step {
+      :work(job) => _ = game.work(job)
+      :undo => game.undo()
+      :begin_winter => game.begin_winter()
+      :ripen => if game.is_winter {
+        forecast = game.forecast(game.tree())
+        game.ripen()
+        expect game.album.last()?.summer() == forecast
+      }
+    }
+  }
+
+  expect json.try_decode<Game>(json.encode(game)) == game
+}
