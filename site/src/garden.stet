@@ -47,7 +47,7 @@ pub fn Garden.weather(self, year: Year) -> Weather {
 }
 
 // The roots spread, and give more sap each year.
-pub fn Garden.root_sap(self, year: Year) -> Size { 64 + 8 * year + @weather(year).extra_sap }
+pub fn Garden.root_sap(self, year: Year) -> Size { 68 + 12 * year + @weather(year).extra_sap }
 
 // A pippin and a russet come first, since the others need them as bridges. After that, each winter
 // brings one twig that needs a bridge.

@@ -1,4 +1,7 @@
+import ./advice
 import ./frame { Place }
+import ./game { Game }
+import ./garden { Garden }
 import ./tree { Tree }
 import ./varieties { Variety }
 
@@ -34,4 +37,16 @@ pub fn patchwork(woods: [(Variety, Variety?)], cuts: [Place]) -> Tree {
   }
 
   tree
+}
+
+// Plays a game by following advice, and stops in this year's autumn if it hasn't ended by then.
+pub fn advised_game(seed: u32, years: Int) -> Game {
+  var game = Game(Garden { seed })
+  while not game.is_over() and game.album.size < years {
+    game.begin_winter()
+    while advice.suggest(game) is some(job) { expect game.work(job) }
+    game.ripen()
+  }
+
+  game
 }

@@ -1,0 +1,65 @@
+// What to do next, as a neighbor who looks only one job ahead would see it.
+import ./frame { Place, place_count }
+import ./game { Game }
+import ./harvest { Summer }
+import ./jobs { Job }
+import ./joins
+import ./varieties { Variety, twelve }
+
+// The ways to graft a twig in a place, best join first. A none is the way without a bridge.
+pub fn ways_to_graft(game: Game, place: Place, twig: Variety) -> List<Variety?> {
+  stock = game.tree().stock(place) else return []
+  var ways: List<Variety?> = [none]
+  for piece in game.bridges() {
+    if piece != stock and piece != twig { ways.push(piece) }
+  }
+
+  ways.retain(bridge => joins.takes(stock, bridge, twig))
+  ways.sort_by(bridge => (bridge is not none, -joins.quality(stock, bridge, twig)))
+  ways
+}
+
+// A graft in this place with the best of those joins, if there's any.
+pub fn best_graft(game: Game, place: Place, twig: Variety) -> Job? {
+  :graft(place, twig, try ways_to_graft(game, place, twig).first())
+}
+
+fn candidates(game: Game) -> List<Job> {
+  tree = game.tree()
+  twigs = game.twigs()
+  var found = List<Job>()
+  for place in 0..place_count {
+    if not jobs.is_site(tree, place) { continue }
+    found.extend([Job.prune(place), :tie(place), :untie(place)])
+    found.extend(twigs.filter_map(twig => best_graft(game, place, twig)))
+  }
+
+  found
+}
+
+// A variety is worth something for being on the tree, and most once it bears. In between, the
+// hungrier it is, the more each unit of sap counts.
+fn worth_of(summer: Summer, variety: Variety) -> Int {
+  saps = summer.crops.filter(crop => crop.variety == variety).map(crop => crop.sap)
+  short = Int(variety.thirst) - (saps.max() else return 0)
+  if short <= 0 { return 200 }
+  170 - 100 * short.pow(2) / Int(variety.thirst).pow(2) - 30 * short / variety.thirst
+}
+
+// Tips count too, or whole limbs would be sawn off for the sake of one good year.
+fn worth(summer: Summer) -> Int {
+  50 * min(summer.crops.size, twelve.size) + twelve.sum(variety => worth_of(summer, variety))
+}
+
+// The job that does most for this year's harvest, or none if no job would help.
+pub fn suggest(game: Game) -> Job? {
+  var best: Job? = none
+  var best_worth = worth(game.forecast(game.tree()))
+  for job in candidates(game) {
+    tree = game.try_out(job) else continue
+    job_worth = worth(game.forecast(tree))
+    if job_worth > best_worth { (best, best_worth) = (job, job_worth) }
+  }
+
+  best
+}
