@@ -1,6 +1,17 @@
-import test_tabs { css, open_tab }
+import test_tabs { css, open_tab, wait }
+import ./page_helpers { first_winter, grow, open_game }
 
-test "the first tree is drawn, and is all plain wood" with test_tabs {
+with test_tabs
+
+test "the first tree is drawn, and is all plain wood" {
   tab = open_tab("/")
   expect tab.count(css("[data-wood]")) == 18 and tab.count(css("[data-wood=plain]")) == 18
+}
+
+test "the tree blossoms, and then bears" {
+  tab = open_game(first_winter())
+  tab.click("Grow until autumn")
+  expect tab.count(css(".blossom")) == 1 and tab.count(css(".fruit")) == 0
+  wait(3s)
+  expect tab.count(css(".blossom")) == 0 and tab.count(css(".fruit")) == 1
 }

@@ -1,17 +1,54 @@
 // The whole drawing of the tree in its backyard.
 import ./backyard { Backyard }
+import ./foliage { Blossom, Canopy, Fruit }
 import ./harvest { Summer }
 import ./limbs
-import ./looks { Season }
+import ./looks { Season, look_of }
+import ./tags { Tag, tag_height }
 import ./wood_view { Wood }
 
 // `children` are drawn on top, in the same coordinates.
-pub view Picture(summer: Summer, season: Season, children: view(), ...svg) {
+pub view Picture(summer: Summer, season: Season, children: view(), has_tags: Bool = true, ...svg) {
   live branches = limbs.limbs_of(summer.tree)
+  live name_tags = if has_tags { tags.tags_for(@branches, summer) } else { [] }
 
-  <svg class="picture" viewBox="-520 -720 1040 780" font-family="Georgia, serif" ...>
+  <svg
+    class="picture"
+    viewBox="-520 -720 1040 780"
+    font-family="Georgia, 'Liberation Serif', serif"
+    ...
+  >
     <Backyard season={season}/>
+    if season != :winter {
+      <Canopy limbs={@branches} summer={summer} season={season}/>
+    }
     <Wood limbs={@branches}/>
+    if season == :spring { <Blossom limbs={@branches}/> }
+    for tag in @name_tags {
+      <path d="M{tag.knot.svg()}L{tag.area.center.svg()}" stroke="#5d4a2f" stroke-width="1.3"/>
+    }
+    if season == :autumn { <Fruit limbs={@branches} summer={summer}/> }
+    for tag in @name_tags { <NameTag tag={tag}/> }
     children()
   </svg>
+}
+
+view NameTag(tag: Tag) {
+  (left, top) = (-tag.area.width / 2.0, -tag_height / 2.0)
+
+  <g class="name-tag" transform="translate({tag.area.center.svg()})">
+    <rect
+      x={left}
+      y={top}
+      width={tag.area.width}
+      height={tag_height}
+      rx="3"
+      fill="#fffaeb"
+      stroke="#9b8761"
+    />
+    <rect x={left} y={top} width="8" height={tag_height} rx="2" fill={look_of(tag.variety).bark}/>
+    <text x="4" y="5.5" text-anchor="middle" font-size="16.5" font-style="italic" fill="#33271a">
+      {tag.variety.label}
+    </text>
+  </g>
 }

@@ -1,13 +1,41 @@
-// The game in progress, which is kept in the browser.
+// The game in progress, which is kept in the browser, and the turning of its seasons.
 import storage
 import ./game { Game }
 import ./garden { Garden }
+import ./looks { Season }
+
+const season_length = 1.1s
 
 fn fresh_game() -> Game { Game(Garden { seed: u32(Random.below(1_000_000)) }) }
 
 var first_game = fresh_game()
 
+// The spring or the summer that's on show. The harvest has been saved by then.
+var passing: Season? = none
+
 live saved = storage.slot("game", @first_game)
 
-pub live game = @saved.value
-pub live forecast = @game.forecast(@game.tree())
+pub live current = @saved.value
+pub live season: Season = if @current.is_winter { :winter } else { @passing else :autumn }
+
+// This year's summer, which in winter is still a forecast.
+pub live summer = if not @current.is_winter and @current.album.last() is some(autumn) {
+  autumn.summer()
+} else {
+  @current.forecast(@current.tree())
+}
+
+pub action ripen() {
+  restart if running
+
+  @saved.change(it => it.ripen())
+  if Window.matches_media("(prefers-reduced-motion: reduce)") { return }
+  for next in [Season.spring, :summer] {
+    @passing = next
+    await sleep(season_length)
+  }
+
+  @passing = none
+}
+
+pub fn begin_winter() { @saved.change(it => it.begin_winter()) }

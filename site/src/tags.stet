@@ -1,0 +1,72 @@
+// Finds room for a name tag beside each grafted tip.
+import ./curves { Point }
+import ./frame { Place }
+import ./harvest { Summer }
+import ./limbs { Limb }
+import ./varieties { Variety }
+
+pub data Area { center: Point, width: F64, height: F64 }
+
+// `knot` is where the tag's string is tied.
+pub data Tag { key place: Place, variety: Variety, knot: Point, area: Area }
+
+pub const tag_height = 23.0
+
+// The part of the picture that a tag has to stay in.
+const page = Area { center: Point(0.0, -360.0), width: 1030.0, height: 710.0 }
+
+fn shared_length(a: F64, a_length: F64, b: F64, b_length: F64) -> F64 {
+  low = (a - a_length / 2.0).max_ignoring_nan(b - b_length / 2.0)
+  high = (a + a_length / 2.0).min_ignoring_nan(b + b_length / 2.0)
+  (high - low).max_ignoring_nan(0.0)
+}
+
+fn Area.overlap(self, other: Area) -> F64 {
+  shared_length(@center.x, @width, other.center.x, other.width)
+    * shared_length(@center.y, @height, other.center.y, other.height)
+}
+
+// Rings of places round a knot, starting on the side that faces away from the tree's middle.
+fn choices(knot: Point, width: F64) -> List<Area> {
+  outward = knot.minus(Point(0.0, -200.0)).unit()
+  turns = [0.0, 30.0, -30.0, 60.0, -60.0, 90.0, -90.0, 120.0, -120.0, 150.0, -150.0, 180.0]
+  [28.0, 44.0, 62.0, 84.0, 110.0].flat_map(gap => {
+    turns.map(turn => {
+      way = outward.turned(turn)
+      offset = Point(way.x * (gap + width / 2.0), way.y * (gap + tag_height / 2.0))
+      Area { center: knot.plus(offset), width, height: tag_height }
+    })
+  })
+}
+
+// How much of an area is off the page or over something else, in whole square units.
+fn crowding(area: Area, taken: [Area]) -> Int {
+  var covered = area.width * area.height - area.overlap(page)
+  for other in taken { covered += area.overlap(other) }
+  covered.round().to_int_clamped()
+}
+
+// Each tag takes the first clear place. The end of every limb is kept clear for its fruit or its
+// marker, and more so for a heavy crop, and so is the middle, where the joins are.
+pub fn tags_for(limbs: [Limb], summer: Summer) -> List<Tag> {
+  var taken = limbs.map(limb => {
+    apples = summer.crop_at(limb.place)?.apples() else 0
+    size = if not limb.is_tip { 28.0 } else if apples > 1 { 66.0 } else { 46.0 }
+    Area { center: limb.curve.end, width: size, height: size }
+  })
+
+  for limb in limbs {
+    taken.push(Area { center: limb.curve.at(0.45), width: 24.0, height: 24.0 })
+  }
+
+  var tags = List<Tag>()
+  for limb in limbs {
+    if not limb.is_tip or limb.wood == :plain { continue }
+    width = 24.0 + 8.2 * F64(limb.wood.label.size)
+    area = choices(limb.curve.end, width).min_by(area => crowding(area, taken)) else never
+    tags.push(Tag { place: limb.place, variety: limb.wood, knot: limb.curve.end, area })
+    taken.push(Area { ..area, width: width + 6.0, height: tag_height + 6.0 })
+  }
+
+  tags
+}
