@@ -40,8 +40,8 @@ fn candidates(game: Game) -> List<Job> {
 // A variety is worth something for being on the tree, and most once it bears. In between, the
 // hungrier it is, the more each unit of sap counts.
 fn worth_of(summer: Summer, variety: Variety) -> Int {
-  saps = summer.crops.filter(crop => crop.variety == variety).map(crop => crop.sap)
-  short = Int(variety.thirst) - (saps.max() else return 0)
+  best = summer.best(variety) else return 0
+  short = Int(variety.thirst) - best.sap
   if short <= 0 { return 200 }
   170 - 100 * short.pow(2) / Int(variety.thirst).pow(2) - 30 * short / variety.thirst
 }

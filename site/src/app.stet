@@ -1,10 +1,21 @@
-import ./picture { Picture }
+// One Tree, Twelve Apples: a game of grafting.
+import widgets/tooltips
+import ./bench
 import ./play
+import ./scene { Scene }
+import ./winter { Winter }
 
 view Page() {
-  <main class="light">
-    <h1>"One Tree, Twelve Apples"</h1>
-    <button on.click={play.ripen()}>"Grow until autumn"</button>
-    <Picture summer={play.summer} season={play.season} role="img" aria-label="The tree"></Picture>
-  </main>
+  <div class="page light" on.keydown.escape={bench.put_down()}>
+    <header class="masthead">
+      <h1>"One Tree, " <em>"Twelve Apples"</em></h1>
+    </header>
+    <main class="yard">
+      <Scene/>
+      <aside class="notebook" aria-label="Notebook">
+        if play.season == :winter { <Winter/> }
+      </aside>
+    </main>
+    <tooltips.Tooltips/>
+  </div>
 }

@@ -72,7 +72,13 @@ pub table depth(place: Place) -> Int {
   else    => 4
 }
 
+// The limbs are A, B and C. Each fork after that adds a 1 for its left branch or a 2 for its right.
+pub fn name(place: Place) -> Text {
+  if place <= 3 { ["trunk", "A", "B", "C"][place] } else { "{name(below(place))}{place % 2 + 1}" }
+}
+
 expect ends.size == place_count
+expect [0, 1, 3, 4, 9, 11, 44].map(name) == ["trunk", "A", "C", "A1", "C2", "A12", "C221"]
 expect height(2) == 11 and height(4) == 5 and height(45) == 2
 
 test "a branch carries just what is reached by climbing from it" (base: Place) {

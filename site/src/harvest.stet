@@ -66,3 +66,8 @@ pub fn Summer.crop_at(self, place: Place) -> Crop? {
 pub fn Summer.ripe(self) -> List<Variety> {
   varieties.twelve.filter(variety => @apples(variety) > 0)
 }
+
+// A variety's best-fed tip, if it has any.
+pub fn Summer.best(self, variety: Variety) -> Crop? {
+  @crops.filter(crop => crop.variety == variety).max_by(crop => crop.sap)
+}

@@ -1,5 +1,5 @@
 import json
-import test_tabs { BrowserTab, open_blank_tab, wait }
+import test_tabs { BrowserTab, css, open_blank_tab, wait }
 import ./game { Game }
 import ./garden { Garden }
 
@@ -15,4 +15,13 @@ pub fn first_winter() -> Game { Game(Garden { seed: 1 }) }
 pub fn grow(tab: BrowserTab) {
   tab.click("Grow until autumn")
   wait(3s)
+}
+
+pub fn marker(place: Int) -> Text { css(".marker[data-place='{place}']") }
+
+// Plans a job such as "Prune" for a branch, and does it.
+pub fn tend(tab: BrowserTab, place: Int, job: Str) {
+  tab.click(marker(place))
+  tab.click(job)
+  tab.click("Do it (1 day)")
 }

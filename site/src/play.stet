@@ -2,6 +2,7 @@
 import storage
 import ./game { Game }
 import ./garden { Garden }
+import ./jobs { Job }
 import ./looks { Season }
 
 const season_length = 1.1s
@@ -24,6 +25,10 @@ pub live summer = if not @current.is_winter and @current.album.last() is some(au
 } else {
   @current.forecast(@current.tree())
 }
+
+pub fn work(job: Job) { _ = @saved.change(it => it.work(job)) }
+
+pub fn undo() { @saved.change(it => it.undo()) }
 
 pub action ripen() {
   restart if running

@@ -1,0 +1,27 @@
+.sap path {
+  fill: none;
+  stroke: #ffd977;
+  stroke-linecap: round;
+  stroke-dasharray: 0 17;
+  opacity: 0.85;
+  animation: rise 1.3s linear infinite;
+}
+
+@keyframes rise { to { stroke-dashoffset: -17 } }
+
+.reach { fill: none; stroke: transparent; stroke-width: 26; cursor: pointer }
+
+.marker { cursor: pointer; outline: none; font-family: var(--font-sans); font-weight: 700; text-anchor: middle; user-select: none }
+.halo { fill: transparent; stroke: transparent; stroke-width: 3; transition: fill 0.15s }
+.marker:hover .halo { fill: #ffffff90 }
+.marker[aria-pressed="true"] .halo { fill: #ffe9a8b0; stroke: var(--apple-red) }
+.marker:focus-visible .halo { stroke: var(--ink); stroke-dasharray: 6 4 }
+
+.fork circle { fill: #4d3d2e; stroke: #f8efd4; stroke-width: 1.5 }
+.fork text { fill: #ffe9a8; font-size: 14px }
+
+.gauge rect { fill: var(--health-fill); stroke: var(--health-ink); stroke-width: 1.5 }
+.gauge text { fill: var(--health-ink); font-size: 17px }
+.gauge tspan { font-size: 13px; font-weight: 400 }
+
+.ghost { fill: #ffffff60; stroke: var(--apple-red); stroke-width: 1.5; stroke-dasharray: 5 4 }

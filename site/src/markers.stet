@@ -1,0 +1,71 @@
+// What's drawn over the tree in winter: the coming summer's sap, and a button for each branch.
+import ./bench
+import ./curves { Point }
+import ./frame { Place }
+import ./harvest { Crop, Summer }
+import ./limbs
+import ./play
+import ./words
+
+pub view Markers(summer: Summer) {
+  live branches = limbs.limbs_of(summer.tree)
+
+  // What a planned job would take off is left as a ghost.
+  for limb in limbs.limbs_of(play.summer.tree) {
+    if not summer.tree.has(limb.place) { <path class="ghost" d={limb.strip(0.0, 1.0)}/> }
+  }
+  <g class="sap">
+    for limb in @branches {
+      units = summer.flow.units[limb.place]
+      if units > 0 {
+        <path d={limb.curve.svg()} stroke-width={1.2 + F64(units).sqrt() * 0.8}/>
+      }
+    }
+  </g>
+
+  // A branch can be clicked anywhere along it. These go first, so that they cover no marker.
+  for limb in @branches {
+    <path
+      class="reach"
+      role="presentation"
+      d={limb.curve.svg()}
+      on.click={bench.touch(limb.place)}
+    />
+  }
+  for limb in @branches {
+    <Marker place={limb.place} at={limb.curve.end} label={words.forecast(summer, limb.place)}>
+      if summer.crop_at(limb.place) is some(crop) {
+        <Gauge crop={crop}/>
+      } else {
+        <g class="fork"><circle r="15"/><text y="5">"{summer.flow.units[limb.place]}"</text></g>
+      }
+    </Marker>
+  }
+}
+
+view Marker(place: Place, at: Point, label: Str, children: view()) {
+  <g
+    class="marker"
+    data-place={place}
+    transform="translate({at.svg()})"
+    role="button"
+    tabindex="0"
+    aria-label={label}
+    data-tip={label}
+    aria-pressed={bench.chosen_place == place}
+    on.click={bench.touch(place)}
+    on.keydown.enter={bench.touch(place)}
+    on.keydown.space.prevent={bench.touch(place)}
+  >
+    <circle class="halo" r="30"/>
+    children()
+  </g>
+}
+
+// The sap that a tip gets, over the sap that one apple takes.
+view Gauge(crop: Crop) {
+  <g class="gauge" data-health={if crop.variety == :plain { "plain" } else { crop.health().name }}>
+    <rect x="-24" y="-14" width="48" height="28" rx="14"/>
+    <text y="6">"{crop.sap}"<tspan>"/{crop.variety.thirst}"</tspan></text>
+  </g>
+}

@@ -1,0 +1,74 @@
+// A job that's planned, with what it would do, and the button that does it.
+import ./apple_view { AppleIcon }
+import ./bench
+import ./changes { Change }
+import ./frame { place_count }
+import ./jobs { Job }
+import ./note_card { NoteCard }
+import ./play
+import ./tree { Tree }
+import ./words
+
+pub view PlanCard(job: Job) {
+  <NoteCard title={words.job(job)}>
+    <p class="purpose">{purpose(job, play.summer.tree)}</p>
+    <Effects changes={changes.between(play.summer, bench.summer)}/>
+    <div class="row decide">
+      <button class="primary" autofocus on.click={bench.carry_out()}>"Do it (1 day)"</button>
+      <button class="ghost" on.click={bench.put_down()}>"Never mind"</button>
+    </div>
+  </NoteCard>
+}
+
+fn purpose(job: Job, tree: Tree) -> Text {
+  place = job.place()
+  match job {
+    :tie(_) => "A stone halves its height, and stops it from sprouting."
+    :untie(_) => "It springs back to its full height, and can sprout again."
+    _ if not tree.has(place) => "The twig goes on a bare bud, so nothing comes off."
+    else => {
+      carried = List
+        .filled_by(place_count, other => tree.has(other) and frame.carries(place, other))
+        .count(it => it)
+      with_it = if carried > 0 {
+        ", with the {carried.with_noun("branch", "branches")} on it"
+      } else {
+        ""
+      }
+
+      "{words.branch(tree, place)} comes off{with_it}."
+    }
+  }
+}
+
+view Effects(changes: List<Change>) {
+  slight = changes.filter(change => change.verdict() == :same)
+
+  if changes.is_empty() {
+    <p class="slight">"It makes no difference to the twelve this summer."</p>
+  }
+  if slight.size < changes.size {
+    <ul class="effects">
+      for change in changes {
+        if change.verdict() != :same { <Effect change={change}/> }
+      }
+    </ul>
+  }
+  if not slight.is_empty() {
+    <p class="slight">"Sap: {slight.map(gain_in_words).join(", ")}."</p>
+  }
+}
+
+fn gain_in_words(change: Change) -> Text {
+  "{change.variety.label} {if change.gain() > 0 { "+" } else { "−" }}{change.gain().abs()}"
+}
+
+view Effect(change: Change) {
+  <li data-health={(change.after?.health() else :starving).name}>
+    <AppleIcon variety={change.variety}/>
+    <span><b>{change.variety.label}</b>" {change.verdict().label} "</span>
+    if change.after is some(crop) {
+      <span class="gauge">"{crop.sap}/{crop.variety.thirst}"</span>
+    }
+  </li>
+}

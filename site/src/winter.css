@@ -1,0 +1,8 @@
+.heading { display: flex; align-items: center; justify-content: space-between }
+
+.days { display: grid; justify-items: end; color: var(--faded-ink); line-height: 1.1 }
+.days > span { display: flex; gap: 2px; color: #c47f00; font-size: 1.1rem }
+.spent { color: var(--rule) }
+
+.diary header { display: flex; align-items: center; justify-content: space-between }
+.diary ol { margin: 0; padding-left: 1.3rem; color: var(--faded-ink) }

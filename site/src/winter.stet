@@ -1,0 +1,68 @@
+// The notebook's page in winter.
+import icons { Icon }
+import ./bench
+import ./branch_card { BranchCard }
+import ./game { Game, days_per_winter }
+import ./garden
+import ./plan_card { PlanCard }
+import ./play
+import ./words
+
+pub view Winter() {
+  game = play.current
+  weather = game.garden.weather(game.year())
+
+  <header>
+    <div class="heading">
+      <h2>"Winter, year {game.year()}" <small>" of {garden.last_year}"</small></h2>
+      <Days left={game.days_left()}/>
+    </div>
+    <p class="weather">
+      "A {weather.label} summer is coming, with {game.garden.root_sap(game.year())} sap."
+    </p>
+  </header>
+  <div class="leaf" tabindex="-1">
+    match bench.hand {
+      :empty => <Diary game={game}/>
+      :looking(place) => <BranchCard summer={play.summer} place={place}/>
+      :planning(job) => <PlanCard job={job}/>
+    }
+  </div>
+  <footer>
+    <button
+      class="primary"
+      disabled={bench.hand is :planning(_)}
+      on.click={
+        bench.put_down()
+        play.ripen()
+      }
+    >
+      <Icon name={icons.sprout}/>"Grow until autumn"
+    </button>
+  </footer>
+}
+
+view Days(left: Size) {
+  <p class="days">
+    <span>
+      for day in 0..days_per_winter {
+        <span class.spent={day >= left}><Icon name={icons.sun}/></span>
+      }
+    </span>
+    <small role="status">"{left.with_noun("day", "days")} left"</small>
+  </p>
+}
+
+view Diary(game: Game) {
+  if game.days.is_empty() { return }
+
+  <section class="diary">
+    <header>
+      <h4>"Done this winter"</h4>
+      <button class="ghost small" on.click={bench.undo()}><Icon name={icons.undo_2}/>"Undo"</button>
+    </header>
+    <ol>
+      for i, day in game.days key i { <li>{words.job(day.job)}</li> }
+    </ol>
+  </section>
+}
