@@ -32,7 +32,7 @@ h1, h2, h3 { font-family: var(--font-heading) }
 /* The picture is as wide as the window's height allows, so that a whole turn needs no scrolling. */
 .yard {
   display: grid;
-  grid-template-columns: minmax(0, max(34rem, (100dvh - 11.2rem) * 4 / 3)) 24rem;
+  grid-template-columns: minmax(0, max(34rem, (100dvh - 12.4rem) * 4 / 3)) 24rem;
   justify-content: center;
   gap: 0.6rem 1rem;
   outline: none;
@@ -66,10 +66,14 @@ h1, h2, h3 { font-family: var(--font-heading) }
 
 .leaf { flex: 1; display: grid; align-content: start; gap: 0.9rem; padding: 0.8rem 1rem; overflow-y: auto; outline: none }
 
+.passing { margin-top: 4rem; color: var(--faded-ink); font: italic 1.2rem var(--font-heading); text-align: center }
+
 .note-card { display: grid; gap: 0.6rem }
 .note-card > header { display: flex; align-items: center; justify-content: space-between }
 
 .apple { width: 2.4rem; height: 2.5rem; flex: none }
+.wish { color: var(--apple-red) }
+.wish svg { fill: currentColor }
 
 @media (max-width: 56rem) {
   .page { padding-inline: 0.6rem }

@@ -1,10 +1,14 @@
 // What the gardener has in hand in winter. None of this is saved.
+import widgets/toasts
+import ./advice
 import ./frame { Place }
 import ./jobs { Job }
 import ./play
+import ./varieties { Variety }
+import ./words
 
 // Every job is planned first, so that its effects can be seen before it takes a day.
-pub type Hand = empty | looking(Place) | planning(Job)
+pub type Hand = empty | looking(Place) | holding(Variety) | planning(Job)
 
 var wanted = Hand.empty
 
@@ -12,6 +16,7 @@ var wanted = Hand.empty
 // makes sense.
 pub live hand: Hand = match @wanted {
   :looking(place) if play.summer.tree.has(place) => @wanted
+  :holding(twig) if play.current.days_left() > 0 and play.current.twigs().has(twig) => @wanted
   :planning(job) if play.current.try_out(job) is not none => @wanted
   else => :empty
 }
@@ -19,7 +24,13 @@ pub live hand: Hand = match @wanted {
 pub live chosen_place: Place? = match @hand {
   :looking(place) => place
   :planning(job) => job.place()
-  :empty => none
+  :empty | :holding(_) => none
+}
+
+// A twig stays in the hand while its graft is planned, so that other places can be tried.
+pub live twig: Variety? = match @hand {
+  :holding(twig) | :planning(:graft(_, twig, _)) => twig
+  else => none
 }
 
 // The summer that the tree would have, with the planned job done.
@@ -33,8 +44,30 @@ pub fn put_down() { @wanted = :empty }
 
 pub fn plan(job: Job) { @wanted = :planning(job) }
 
+pub fn pick_up(twig: Variety) { @wanted = :holding(twig) }
+
+// Steps back from a planned graft to the twig in the hand, or from anything else to an empty hand.
+pub fn step_back() {
+  @wanted = if @hand is :planning(:graft(_, twig, _)) { :holding(twig) } else { :empty }
+}
+
 pub fn touch(place: Place) {
-  @wanted = if @hand == :looking(place) { :empty } else { :looking(place) }
+  if @chosen_place == place {
+    step_back()
+  } else if @twig is some(twig) {
+    try_twig(twig, place)
+  } else {
+    @wanted = :looking(place)
+  }
+}
+
+fn try_twig(twig: Variety, place: Place) {
+  game = play.current
+  if advice.best_graft(game, place, twig) is some(job) and game.try_out(job) is not none {
+    plan(job)
+  } else {
+    toasts.show(words.refusal(game.tree(), place, twig), kind: :warning)
+  }
 }
 
 pub fn carry_out() {

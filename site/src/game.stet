@@ -104,11 +104,13 @@ pub fn Game.begin_winter(edit self) {
   if not @is_over() { @is_winter = true }
 }
 
-// Those of the twelve that have been picked in any year.
-pub fn Game.tasted(self) -> List<Variety> {
-  picked = @album.flat_map(autumn => autumn.summer().ripe())
+// Those of the twelve that were picked in any of these autumns.
+pub fn tasted_in(album: [Autumn]) -> List<Variety> {
+  picked = album.flat_map(autumn => autumn.summer().ripe())
   twelve.filter(variety => picked.has(variety))
 }
+
+pub fn Game.tasted(self) -> List<Variety> { tasted_in(@album) }
 
 pub fn Game.is_won(self) -> Bool { @album.last()?.summer().ripe().size == twelve.size }
 

@@ -19,6 +19,8 @@ table are_next(a: Family, b: Family) -> Bool {
   _         | _                    => false
 }
 
+pub fn are_kin(a: Family, b: Family) -> Bool { a == b or are_next(a, b) }
+
 pub fn join(below: Variety, above: Variety) -> Join {
   if below == above { return :seamless }
   if below.family == above.family { return :sound }
@@ -29,6 +31,7 @@ pub fn are_compatible(below: Variety, above: Variety) -> Bool {
   // The table above is the ring that the page draws: one step round it, in either direction.
   spec steps = (Int(below.family) - Int(above.family)).abs()
   claim result == (steps <= 1 or steps == Family.all.size - 1)
+  claim result == are_kin(below.family, above.family)
 
   join(below, above) != :refused
 }

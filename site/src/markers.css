@@ -25,3 +25,9 @@
 .gauge tspan { font-size: 13px; font-weight: 400 }
 
 .ghost { fill: #ffffff60; stroke: var(--apple-red); stroke-width: 1.5; stroke-dasharray: 5 4 }
+.bud { fill: none; stroke: #7d6a58; stroke-width: 2; stroke-dasharray: 3 5 }
+
+.offer rect { stroke-width: 2.5; stroke-dasharray: 5 3 }
+.offer { animation: beckon 1.4s ease-in-out infinite alternate }
+
+@keyframes beckon { to { scale: 1.12 } }

@@ -4,15 +4,22 @@ import ./curves { Point }
 import ./frame { Place }
 import ./harvest { Crop, Summer }
 import ./limbs
+import ./offers { Offer }
 import ./play
 import ./words
 
 pub view Markers(summer: Summer) {
   live branches = limbs.limbs_of(summer.tree)
+  live offered = if bench.hand is :holding(twig) { offers.for_twig(play.current, twig) } else { [] }
 
   // What a planned job would take off is left as a ghost.
   for limb in limbs.limbs_of(play.summer.tree) {
     if not summer.tree.has(limb.place) { <path class="ghost" d={limb.strip(0.0, 1.0)}/> }
+  }
+  for offer in @offered {
+    if not summer.tree.has(offer.place) {
+      <path class="bud" d={limbs.curve_of(offer.place).svg()}/>
+    }
   }
   <g class="sap">
     for limb in @branches {
@@ -32,12 +39,20 @@ pub view Markers(summer: Summer) {
       on.click={bench.touch(limb.place)}
     />
   }
-  for limb in @branches {
-    <Marker place={limb.place} at={limb.curve.end} label={words.forecast(summer, limb.place)}>
-      if summer.crop_at(limb.place) is some(crop) {
+  for place in 0..frame.place_count {
+    offer = @offered.first_where(it => it.place == place)
+    if offer is none and not summer.tree.has(place) { continue }
+    <Marker
+      place={place}
+      at={limbs.curve_of(place, is_tied: summer.tree.branches[place]?.is_tied == true).end}
+      label={if offer is some(it) { words.offer(it) } else { words.forecast(summer, place) }}
+    >
+      if offer is some(it) {
+        <OfferGauge offer={it}/>
+      } else if summer.crop_at(place) is some(crop) {
         <Gauge crop={crop}/>
       } else {
-        <g class="fork"><circle r="15"/><text y="5">"{summer.flow.units[limb.place]}"</text></g>
+        <g class="fork"><circle r="15"/><text y="5">"{summer.flow.units[place]}"</text></g>
       }
     </Marker>
   }
@@ -67,5 +82,17 @@ view Gauge(crop: Crop) {
   <g class="gauge" data-health={if crop.variety == :plain { "plain" } else { crop.health().name }}>
     <rect x="-24" y="-14" width="48" height="28" rx="14"/>
     <text y="6">"{crop.sap}"<tspan>"/{crop.variety.thirst}"</tspan></text>
+  </g>
+}
+
+view OfferGauge(offer: Offer) {
+  <g class="offer">
+    if offer.crop is some(crop) {
+      <Gauge crop={crop}/>
+    } else {
+      <g class="gauge" data-health="plain">
+        <rect x="-14" y="-14" width="28" height="28" rx="14"/><text y="6">"×"</text>
+      </g>
+    }
   </g>
 }

@@ -25,3 +25,9 @@ pub fn tend(tab: BrowserTab, place: Int, job: Str) {
   tab.click(job)
   tab.click("Do it (1 day)")
 }
+
+pub fn graft(tab: BrowserTab, twig: Str, place: Int) {
+  tab.click("Pick up {twig}")
+  tab.click(marker(place))
+  tab.click("Do it (1 day)")
+}

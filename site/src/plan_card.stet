@@ -4,6 +4,7 @@ import ./bench
 import ./changes { Change }
 import ./frame { place_count }
 import ./jobs { Job }
+import ./join_view { Joinery }
 import ./note_card { NoteCard }
 import ./play
 import ./tree { Tree }
@@ -11,11 +12,15 @@ import ./words
 
 pub view PlanCard(job: Job) {
   <NoteCard title={words.job(job)}>
+    if job is :graft(place, twig, bridge) { <Joinery place={place} twig={twig} bridge={bridge}/> }
     <p class="purpose">{purpose(job, play.summer.tree)}</p>
     <Effects changes={changes.between(play.summer, bench.summer)}/>
+    if job is :graft(place, _, _) and bench.summer.crop_at(place)?.apples() == 0 {
+      <p class="slight">"To feed it, you could go on to prune or tie down a branch near it."</p>
+    }
     <div class="row decide">
       <button class="primary" autofocus on.click={bench.carry_out()}>"Do it (1 day)"</button>
-      <button class="ghost" on.click={bench.put_down()}>"Never mind"</button>
+      <button class="ghost" on.click={bench.step_back()}>"Never mind"</button>
     </div>
   </NoteCard>
 }

@@ -26,6 +26,13 @@ pub live summer = if not @current.is_winter and @current.album.last() is some(au
   @current.forecast(@current.tree())
 }
 
+// The pages of the album that the gardener has seen, which leaves out a harvest that's still
+// growing.
+pub live album =
+  @current.album[..@current.album.size - if @season is :spring | :summer { 1 } else { 0 }].list()
+
+pub live tasted = game.tasted_in(@album)
+
 pub fn work(job: Job) { _ = @saved.change(it => it.work(job)) }
 
 pub fn undo() { @saved.change(it => it.undo()) }

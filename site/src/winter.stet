@@ -1,5 +1,6 @@
 // The notebook's page in winter.
 import icons { Icon }
+import ./basket { Basket, TwigCard }
 import ./bench
 import ./branch_card { BranchCard }
 import ./game { Game, days_per_winter }
@@ -23,7 +24,11 @@ pub view Winter() {
   </header>
   <div class="leaf" tabindex="-1">
     match bench.hand {
-      :empty => <Diary game={game}/>
+      :empty => {
+        <Basket game={game}/>
+        <Diary game={game}/>
+      }
+      :holding(twig) => <TwigCard twig={twig}/>
       :looking(place) => <BranchCard summer={play.summer} place={place}/>
       :planning(job) => <PlanCard job={job}/>
     }

@@ -2,7 +2,10 @@
 import ./frame { Place, trunk }
 import ./harvest { Crop, Summer }
 import ./jobs { Job }
+import ./joins { are_kin }
+import ./offers { Offer }
 import ./tree { Tree }
+import ./varieties { Family, Variety }
 
 pub fn apples(count: Int) -> Text { count.with_noun("apple", "apples") }
 
@@ -11,6 +14,16 @@ pub fn branch(tree: Tree, place: Place) -> Text {
   if place == trunk { return "The trunk" }
   wood = tree.wood(place) else return "Bud {frame.name(place)}"
   "{wood.label} {if tree.is_tip(place) { "tip" } else { "fork" }} {frame.name(place)}"
+}
+
+// As in "14 apples, with 3 of the twelve among them."
+pub fn harvest(summer: Summer) -> Text {
+  total = apples(summer.crops.sum(crop => crop.apples()))
+  match summer.ripe().size {
+    0 => "{total}, and none of the twelve."
+    12 => "{total}, with all twelve among them."
+    count => "{total}, with {count} of the twelve among them."
+  }
 }
 
 // As in "6 sap, hungry".
@@ -25,6 +38,11 @@ pub fn forecast(summer: Summer, place: Place) -> Text {
   "{branch(summer.tree, place)}: {detail}"
 }
 
+// As in "Graft at B21: 6 sap, hungry".
+pub fn offer(offer: Offer) -> Text {
+  "Graft at {frame.name(offer.place)}: {offer.crop.map(crop) else "won't take"}"
+}
+
 pub fn job(job: Job) -> Text {
   place = frame.name(job.place())
   match job {
@@ -33,6 +51,15 @@ pub fn job(job: Job) -> Text {
     :tie(_) => "Tie down {place}"
     :untie(_) => "Untie {place}"
   }
+}
+
+// Why a twig can't go in a place.
+pub fn refusal(tree: Tree, place: Place, twig: Variety) -> Text {
+  stock = tree.stock(place) else return "The trunk stays as it is. Choose a branch."
+  if tree.wood(place) == twig { return "That's {twig.label} already." }
+  bridges = Family.all.filter(it => are_kin(stock.family, it) and are_kin(it, twig.family))
+  needed = bridges.map(family => family.label).join(" or ")
+  "{twig.label} won't take on {stock.label} without a {needed} bridge, and you have none."
 }
 
 // As in "Satchel, Foxcoat and Dormouse".

@@ -1,0 +1,40 @@
+// The notebook's page from spring until the harvest.
+import icons { Icon }
+import ./crate { Crate }
+import ./play
+import ./report
+import ./words
+
+pub view Growing() {
+  <header>
+    <h2>
+      "{if play.season == :spring { "Spring" } else { "Summer" }}, year {play.current.year()}"
+    </h2>
+  </header>
+  <div class="leaf">
+    <p class="passing">
+      if play.season == :spring {
+        "The sap rises, and the joins knit."
+      } else {
+        "Each fork takes its share."
+      }
+    </p>
+  </div>
+}
+
+pub view Autumn() {
+  game = play.current
+  autumn = game.album.last() else return
+  told = report.of(autumn, game.album[..game.album.size - 1])
+
+  <header>
+    <h2>"Autumn, year {game.year()}"</h2>
+    <p class="weather" role="status">{words.harvest(autumn.summer())}</p>
+  </header>
+  <div class="leaf" tabindex="0"><Crate report={told} wishes={game.garden.wishes()}/></div>
+  <footer>
+    <button class="primary" autofocus on.click={play.begin_winter()}>
+      <Icon name={icons.snowflake}/>"On to winter"
+    </button>
+  </footer>
+}

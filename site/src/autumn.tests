@@ -1,0 +1,60 @@
+import test_tabs { css, wait }
+import ./page_helpers { first_winter, graft, grow, marker, open_game }
+
+with test_tabs
+
+// The tips get 12, 6, 2, 5, 8, 9, 10, 7, 8 and 5 units, and a plain apple takes 4.
+test "an untended tree bears fifteen plain apples" {
+  tab = open_game(first_winter())
+  grow(tab)
+  expect tab.is_visible("15 apples, and none of the twelve.")
+  expect tab.texts(css(".crate li")) == ["Plain × 15"]
+  expect tab.count(css(".fruit [data-apple=plain]")) == 15
+
+  // The tips with 12 and 10 units each put out two.
+  expect tab.texts(css(".news li")) == ["The tree put out 4 new shoots."]
+  tab.click("On to winter")
+  expect tab.count(css(".marker .gauge")) == 12 and tab.is_visible("4 days left")
+}
+
+test "each apple hangs on its own wood, and is a first taste only once" {
+  tab = open_game(first_winter())
+  graft(tab, "Ladybird", 5)
+  graft(tab, "Lamplighter", 10)
+  expect tab.texts(css(".shelf .fed")) == ["2/6", "7/7"]
+  expect tab.texts(css(".tally span")) == ["1 of 12 will bear this year", "0 tasted so far"]
+  tab.click("Grow until autumn")
+  expect tab.count(css(".shelf .tasted")) == 0
+  wait(3s)
+  expect tab.texts(css(".tally span")) == ["1 of 12 bore this year", "1 tasted so far"]
+  expect tab.texts(css(".shelf .tasted .label")) == ["Ladybird"]
+  expect tab.count(css(".fruit [data-place='5'] [data-apple=ladybird]")) == 1
+  expect tab.count(css(".fruit [data-apple=ladybird]")) == 1
+  expect tab.texts(css(".crate .first .name")) == ["Ladybird"]
+  expect tab.is_visible("Lamplighter had too little sap to bear.")
+
+  tab.click("On to winter")
+  grow(tab)
+  expect tab.count(css(".crate .first")) == 0 and tab.is_visible("Ladybird × 1")
+}
+
+test "a twig that starves twice withers, and is brought again" {
+  tab = open_game(first_winter())
+  graft(tab, "Ladybird", 10)
+  grow(tab)
+  tab.click("On to winter")
+  expect not tab.is_visible("Pick up Ladybird")
+  tab.click(marker(10))
+  expect tab.has_text(css(".prospects"), "it will wither")
+  grow(tab)
+  expect tab.is_visible("1 tip withered after two starving summers: Ladybird.")
+  tab.click("On to winter")
+  expect tab.count(marker(10)) == 0 and tab.is_visible("Pick up Ladybird")
+}
+
+test "a reload in spring neither loses the harvest nor repeats it" {
+  tab = open_game(first_winter())
+  tab.click("Grow until autumn")
+  tab.reload()
+  expect tab.is_visible("Autumn, year 1") and tab.texts(css(".crate li")) == ["Plain × 15"]
+}

@@ -1,0 +1,21 @@
+.basket { display: grid; gap: 0.35rem }
+
+.twig { display: flex; align-items: center; justify-content: start; gap: 0.6rem; text-align: start }
+.twig :global(.apple) { width: 3rem; height: 3.1rem }
+
+button.twig { padding: 0.35rem 0.6rem; border: 1px solid var(--rule); border-radius: 8px; background: #fff; transition: border-color 0.15s, translate 0.15s }
+button.twig:hover:enabled { border-color: var(--faded-ink); translate: -3px 0 }
+button:disabled { opacity: 0.5 }
+
+.about { display: grid; line-height: 1.25 }
+.about small { color: var(--faded-ink); font-size: 0.8rem }
+.about q { font-style: italic }
+
+.name { font: 700 1.08rem var(--font-heading) }
+.family { color: var(--faded-ink); font-family: var(--font-heading); font-style: italic }
+.traits, .kin { font-size: 0.88rem }
+
+.cuttings { display: flex; flex-wrap: wrap; gap: 0.3rem 0.15rem }
+.cuttings h4 { width: 100% }
+.cuttings button { display: flex; padding: 0.15rem; border-radius: 8px }
+.cuttings button:hover:enabled { background: var(--paper) }

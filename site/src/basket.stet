@@ -1,0 +1,95 @@
+// The twigs that can be grafted this winter.
+import icons { Icon }
+import ./apple_view { AppleIcon }
+import ./bench
+import ./game { Game }
+import ./joins
+import ./lore
+import ./note_card { NoteCard }
+import ./varieties { Variety }
+import ./words
+
+pub view Basket(game: Game) {
+  if not game.basket().is_empty() {
+    <section class="basket">
+      <h4>"Twigs from the neighbors"</h4>
+      for twig in game.basket() {
+        <button
+          class="plain twig"
+          aria-label="Pick up {twig.label}"
+          disabled={game.days_left() == 0}
+          on.click={bench.pick_up(twig)}
+        >
+          <AppleIcon variety={twig}/>
+          <span class="about">
+            <span><Name variety={twig} is_wish={game.garden.wishes().has(twig)}/></span>
+            <Traits variety={twig}/>
+            <small>"{lore.giver(twig)}: "<q>{lore.remark(twig)}</q></small>
+          </span>
+        </button>
+      }
+    </section>
+  }
+  if not game.cuttings().is_empty() {
+    <section class="cuttings">
+      <h4>"Cuttings from your own tree"</h4>
+      for twig in game.cuttings() {
+        <button
+          class="plain"
+          aria-label="Take a cutting of {twig.label}"
+          data-tip={twig.label}
+          disabled={game.days_left() == 0}
+          on.click={bench.pick_up(twig)}
+        >
+          <AppleIcon variety={twig}/>
+        </button>
+      }
+    </section>
+  }
+}
+
+pub view Name(variety: Variety, is_wish: Bool) {
+  <b class="name">{variety.label}</b>
+  <span class="family">" {variety.family.label} "</span>
+  if is_wish {
+    <span class="wish" role="img" aria-label="most wanted"><Icon name={icons.heart}/></span>
+  }
+}
+
+fn temper(variety: Variety) -> Str {
+  if variety.is_delicate() {
+    "Delicate"
+  } else if variety.is_vigorous() {
+    "Vigorous"
+  } else {
+    "Steady"
+  }
+}
+
+pub view Traits(variety: Variety) {
+  <span class="traits">
+    "{temper(variety)}: vigor {variety.vigor}, {variety.thirst} sap an apple"
+  </span>
+}
+
+pub view TwigCard(twig: Variety) {
+  friends = varieties.Family.all.filter(family => joins.are_kin(twig.family, family))
+
+  <NoteCard title="Where does {twig.label} go?">
+    <div class="twig">
+      <AppleIcon variety={twig}/>
+      <span class="about">
+        <Traits variety={twig}/>
+        <span class="kin">
+          "Knits with {words.list(friends.map(family => family.label))} wood."
+        </span>
+      </span>
+    </div>
+    <p>
+      "Choose a branch on the tree. Each dashed marker shows the sap that the twig would get there, and green means an apple."
+    </p>
+    if not joins.are_compatible(:plain, twig) {
+      <p>"It won't take on plain wood, so a short bridge of a third variety goes in between."</p>
+    }
+  </NoteCard>
+}

@@ -1,0 +1,114 @@
+import test_tabs { css }
+import ./game { Game }
+import ./page_helpers { first_winter, graft, marker, open_game }
+
+with test_tabs
+
+// The first winter brings Lamplighter, Satchel and Ladybird, and the second Thunderhead and
+// Moonglass.
+fn second_winter() -> Game {
+  var game = first_winter()
+  expect game.work(:graft(5, :ladybird, none)) and game.work(:graft(16, :satchel, none))
+  expect game.work(:graft(15, :lamplighter, none))
+  game.ripen()
+  game.begin_winter()
+  game
+}
+
+test "a twig gets the sap that its marker offered" {
+  tab = open_game(first_winter())
+  expect tab.texts(css(".basket .name")) == ["Lamplighter", "Satchel", "Ladybird"]
+  tab.click("Pick up Ladybird")
+
+  // It would pull 3 × 9 × 80 against 8 × 5 × 100, at a fork with 21 units.
+  expect tab.count(css(".offer")) == 10 and tab.texts(marker(5)) == ["7/7"]
+  tab.click(marker(5))
+  expect tab.texts(css(".effects li")) == ["Ladybird will bear 7/7"]
+  tab.click("Do it (1 day)")
+  expect tab.attribute(marker(5), "aria-label") == "Ladybird tip A2: 7 sap, 1 apple"
+  expect tab.texts(css(".name-tag")) == ["Ladybird"]
+  expect tab.texts(css(".basket .name")) == ["Lamplighter", "Satchel"]
+
+  tab.click("Undo")
+  expect tab.count(css(".name-tag")) == 0 and tab.count(css(".basket .name")) == 3
+}
+
+test "a plan warns of a variety that it would cut off" {
+  tab = open_game(first_winter())
+  graft(tab, "Ladybird", 5)
+  tab.click("Pick up Satchel")
+  tab.click(marker(1))
+  expect tab.is_visible("Plain fork A comes off, with the 4 branches on it.")
+  expect tab.texts(css(".effects li")) == ["Ladybird loses its last tip", "Satchel will bear 13/5"]
+}
+
+test "a plan warns that a vigorous twig would rob a delicate one" {
+  var game = first_winter()
+  expect game.work(:graft(5, :ladybird, none)) and game.work(:graft(4, :lamplighter, none))
+  tab = open_game(game)
+
+  // The limb has 18 units. Ladybird pulls 3 × 9 against Lamplighter's 5 × 5, or Satchel's 7 × 5.
+  tab.click("Pick up Satchel")
+  tab.click(marker(4))
+  expect tab.texts(css(".effects li"))
+    == ["Lamplighter loses its last tip", "Satchel will bear 10/5"]
+  expect tab.is_visible("Sap: Ladybird −2.")
+}
+
+test "a glass goes onto plain wood by way of a russet, which is drawn between them" {
+  tab = open_game(second_winter())
+  tab.click("Pick up Moonglass")
+  tab.click(marker(18))
+  expect tab.texts(css(".pieces li"))
+    == ["Plain Codlin", "fair", "Satchel Russet", "fair", "Moonglass Glass"]
+  expect tab.texts(css(".bridge option")) == ["Satchel (join 64%)"]
+  tab.click("Do it (1 day)")
+  expect tab.count(css(".wood [data-place='18'] [data-wood]")) == 3
+  for wood in ["plain", "satchel", "moonglass"] {
+    expect tab.count(css(".wood [data-place='18'] [data-wood={wood}]")) == 1
+  }
+}
+
+test "a bridge can be chosen where none is needed" {
+  tab = open_game(first_winter())
+  tab.click("Pick up Ladybird")
+  tab.click(marker(5))
+  expect tab.texts(css(".bridge option")) == ["None (join 80%)", "Lamplighter (join 72%)"]
+  tab.type("Bridge", "Lamplighter (join 72%)")
+  expect tab.texts(css(".effects li")) == ["Ladybird won't bear yet 6/7"]
+}
+
+test "a twig on the trunk is refused with the reason, and stays in the hand" {
+  tab = open_game(second_winter())
+  tab.click("Pick up Moonglass")
+  tab.click(marker(0))
+  expect tab.is_visible("The trunk stays as it is. Choose a branch.")
+  expect tab.is_visible("Where does Moonglass go?") and tab.is_visible("4 days left")
+}
+
+test "a cutting can be set on the bud that a pruning leaves" {
+  var game = second_winter()
+  expect game.work(:prune(19))
+  tab = open_game(game)
+  expect tab.count(marker(19)) == 0
+  tab.click("Take a cutting of Ladybird")
+  tab.click(marker(19))
+  expect tab.is_visible("The twig goes on a bare bud, so nothing comes off.")
+  tab.click("Do it (1 day)")
+  expect tab.texts(css(".diary li")) == ["Prune C12", "Graft Ladybird at C12"]
+}
+
+test "a twig that needs a bridge which the gardener lacks is refused, and the bridge is named" {
+  var game = first_winter()
+  expect game.work(:graft(2, :lamplighter, none)) and game.work(:graft(5, :satchel, none))
+  game.ripen()
+  game.begin_winter()
+  tab = open_game(game)
+  tab.click("Pick up Moonglass")
+  expect tab.texts(marker(6)) == ["×"]
+  tab.click(marker(6))
+  expect tab.is_visible(
+    "Moonglass won't take on Lamplighter without a Pearmain bridge, and you have none."
+  )
+  expect not tab.is_visible("Do it (1 day)")
+}
