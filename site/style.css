@@ -32,7 +32,7 @@ h1, h2, h3 { font-family: var(--font-heading) }
 /* The picture is as wide as the window's height allows, so that a whole turn needs no scrolling. */
 .yard {
   display: grid;
-  grid-template-columns: minmax(0, max(34rem, (100dvh - 12.4rem) * 4 / 3)) 24rem;
+  grid-template-columns: minmax(0, max(34rem, (100dvh - 11.6rem) * 4 / 3)) 24rem;
   justify-content: center;
   gap: 0.6rem 1rem;
   outline: none;
@@ -57,7 +57,8 @@ h1, h2, h3 { font-family: var(--font-heading) }
 }
 
 .notebook > header { display: grid; gap: 0.2rem; padding: 0.85rem 1rem 0.7rem; border-bottom: 3px double var(--rule) }
-.notebook > footer { display: grid; gap: 0.5rem; padding: 0.7rem 1rem 0.85rem; border-top: 1px solid var(--rule) }
+.notebook > footer > * { flex: auto }
+.notebook > footer { display: flex; flex-wrap: wrap; gap: 0.5rem; padding: 0.7rem 1rem 0.85rem; border-top: 1px solid var(--rule) }
 .notebook h2 { font-size: 1.45rem; font-weight: 400 }
 .notebook h2 small { color: var(--faded-ink); font-size: 0.95rem }
 .notebook h3 { font-size: 1.15rem }

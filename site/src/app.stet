@@ -1,4 +1,5 @@
 // One Tree, Twelve Apples: a game of grafting.
+import widgets/dialog
 import widgets/toasts
 import widgets/tooltips
 import ./autumn { Autumn, Growing }
@@ -26,5 +27,6 @@ view Page() {
     </main>
     <tooltips.Tooltips/>
     <toasts.ToastList/>
+    <dialog.ConfirmDialog/>
   </div>
 }

@@ -1,5 +1,5 @@
 import test_tabs { css, open_tab, wait }
-import ./page_helpers { first_winter, grow, open_game }
+import ./page_helpers { end_winter, first_winter, grow, open_game }
 
 with test_tabs
 
@@ -10,7 +10,7 @@ test "the first tree is drawn, and is all plain wood" {
 
 test "the tree blossoms, and then bears" {
   tab = open_game(first_winter())
-  tab.click("Grow until autumn")
+  end_winter(tab)
   expect tab.count(css(".blossom")) == 1 and tab.count(css(".fruit")) == 0
   wait(3s)
   expect tab.count(css(".blossom")) == 0 and tab.count(css(".fruit")) == 1

@@ -1,5 +1,5 @@
 import test_tabs { css, wait }
-import ./page_helpers { first_winter, graft, grow, marker, open_game }
+import ./page_helpers { end_winter, first_winter, graft, grow, marker, open_game }
 
 with test_tabs
 
@@ -23,7 +23,7 @@ test "each apple hangs on its own wood, and is a first taste only once" {
   graft(tab, "Lamplighter", 10)
   expect tab.texts(css(".shelf .fed")) == ["2/6", "7/7"]
   expect tab.texts(css(".tally span")) == ["1 of 12 will bear this year", "0 tasted so far"]
-  tab.click("Grow until autumn")
+  end_winter(tab)
   expect tab.count(css(".shelf .tasted")) == 0
   wait(3s)
   expect tab.texts(css(".tally span")) == ["1 of 12 bore this year", "1 tasted so far"]
@@ -54,7 +54,7 @@ test "a twig that starves twice withers, and is brought again" {
 
 test "a reload in spring neither loses the harvest nor repeats it" {
   tab = open_game(first_winter())
-  tab.click("Grow until autumn")
+  end_winter(tab)
   tab.reload()
   expect tab.is_visible("Autumn, year 1") and tab.texts(css(".crate li")) == ["Plain × 15"]
 }

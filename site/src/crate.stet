@@ -15,9 +15,7 @@ pub view Crate(report: Report, wishes: List<Variety>) {
   </ul>
   <ul class="news">
     if not report.barren.is_empty() {
-      <li>
-        "{words.list(report.barren.map(variety => variety.label))} had too little sap to bear."
-      </li>
+      <li>"{words.names(report.barren)} had too little sap to bear."</li>
     }
     if not report.withered.is_empty() { <li class="loss">{withering(report.withered)}</li> }
     if report.shoots > 0 {
@@ -27,8 +25,8 @@ pub view Crate(report: Report, wishes: List<Variety>) {
 }
 
 fn withering(tips: [Variety]) -> Text {
-  names: List<Text> = Variety.all.filter(variety => tips.has(variety)).map(variety => variety.label)
-  "{tips.size.with_noun("tip", "tips")} withered after two starving summers: {words.list(names)}."
+  names = words.names(Variety.all.filter(variety => tips.has(variety)))
+  "{tips.size.with_noun("tip", "tips")} withered after two starving summers: {names}."
 }
 
 view Label(picking: Picking, is_wish: Bool) {

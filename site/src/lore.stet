@@ -18,7 +18,7 @@ pub table remark(variety: Variety) -> Str {
   :harlequin   => "It shows off, and it shoves."
   :lamplighter => "Never a moment's trouble."
   :ladybird    => "It's only little. Be nice to it."
-  :satchel     => "Tough as a boot, and twice as greedy."
+  :satchel     => "Tough as a boot, and greedy."
   :foxcoat     => "It looks after itself, mostly."
   :dormouse    => "It won't fight for its supper."
   :inkwell     => "From a tree that no longer stands."

@@ -12,8 +12,13 @@ pub fn open_game(game: Game) -> BrowserTab {
 
 pub fn first_winter() -> Game { Game(Garden { seed: 1 }) }
 
-pub fn grow(tab: BrowserTab) {
+pub fn end_winter(tab: BrowserTab) {
   tab.click("Grow until autumn")
+  if tab.is_visible("Grow anyway") { tab.click("Grow anyway") }
+}
+
+pub fn grow(tab: BrowserTab) {
+  end_winter(tab)
   wait(3s)
 }
 

@@ -5,6 +5,7 @@ import ./bench
 import ./branch_card { BranchCard }
 import ./game { Game, days_per_winter }
 import ./garden
+import ./guidance { Key, Welcome }
 import ./plan_card { PlanCard }
 import ./play
 import ./words
@@ -25,8 +26,10 @@ pub view Winter() {
   <div class="leaf" tabindex="-1">
     match bench.hand {
       :empty => {
+        if game.year() == 1 { <Welcome game={game}/> }
         <Basket game={game}/>
         <Diary game={game}/>
+        if game.year() <= 2 { <Key/> }
       }
       :holding(twig) => <TwigCard twig={twig}/>
       :looking(place) => <BranchCard summer={play.summer} place={place}/>
@@ -34,14 +37,10 @@ pub view Winter() {
     }
   </div>
   <footer>
-    <button
-      class="primary"
-      disabled={bench.hand is :planning(_)}
-      on.click={
-        bench.put_down()
-        play.ripen()
-      }
-    >
+    <button disabled={game.days_left() == 0} on.click={guidance.ask_neighbor()}>
+      <Icon name={icons.message_circle}/>"Ask a neighbor"
+    </button>
+    <button class="primary" disabled={bench.hand is :planning(_)} on.click={guidance.end_winter()}>
       <Icon name={icons.sprout}/>"Grow until autumn"
     </button>
   </footer>

@@ -68,4 +68,6 @@ pub fn list(names: [Text]) -> Text {
   "{names[..names.size - 1].join(", ")} and {names[names.size - 1]}"
 }
 
+pub fn names(varieties: [Variety]) -> Text { list(varieties.map(variety => variety.label)) }
+
 expect [list([]), list(["a"]), list(["a", "b", "c"])] == ["", "a", "a, b and c"]

@@ -1,0 +1,83 @@
+// Help for the gardener: a welcome, a neighbor's advice, and a word before a winter is wasted.
+import widgets/dialog
+import widgets/toasts
+import ./advice
+import ./bench
+import ./game { Game }
+import ./growth
+import ./play
+import ./varieties { twelve }
+import ./words
+
+pub view Welcome(game: Game) {
+  <section class="welcome">
+    <p>
+      "You have one plain tree, and twelve years. Can it bear "
+      <b>"twelve kinds of apple in one autumn"</b>"?"
+    </p>
+    <p>
+      if game.days.is_empty() {
+        "Pick up a twig to graft it. Then choose the greedy branches near it, and prune them or tie them down."
+      } else {
+        "Choose any branch to see what it's up against, or to prune it or tie it down. When you're done, let the tree grow."
+      }
+    </p>
+  </section>
+}
+
+pub view Key() {
+  <p class="key">
+    <span data-health="hungry">"5/7"</span>
+    " on a tip means that it will get 5 sap, and that one apple takes 7."
+  </p>
+}
+
+pub fn ask_neighbor() {
+  if advice.suggest(play.current) is some(job) {
+    bench.plan(job)
+  } else {
+    toasts.show("Old Mr. Pell squints at the tree. “I can't see one job that would help.”")
+  }
+}
+
+// What the gardener may have overlooked. An untouched winter counts, since it's one stray click
+// from the autumn before.
+fn second_thoughts(game: Game) -> List<Text> {
+  summer = game.forecast(game.tree())
+  doomed = twelve.filter(variety => {
+    summer.crops.any(crop => crop.variety == variety and growth.will_wither(summer, crop.place))
+  })
+
+  var thoughts = List<Text>()
+  if game.days.is_empty() { thoughts.push("You haven't done a job this winter.") }
+  if game.days_left() > 0 and not game.basket().is_empty() {
+    thoughts.push("You haven't grafted {words.names(game.basket())}.")
+  }
+
+  if not doomed.is_empty() {
+    thoughts.push("A starving tip of {words.names(doomed)} will wither.")
+  }
+
+  thoughts
+}
+
+pub action end_winter() {
+  skip if running
+
+  asked_about = play.current
+  thoughts = second_thoughts(asked_about)
+  if not thoughts.is_empty() {
+    is_sure = await dialog.confirm(
+      "Let the winter end?",
+      detail: thoughts.join(" "),
+      accept: "Grow anyway",
+      decline: "Keep working",
+    )
+
+    // Another tab may have moved the game on while the question was open.
+    if not is_sure or play.current != asked_about { return }
+  }
+
+  bench.put_down()
+  play.ripen()
+}
