@@ -27,6 +27,7 @@ h1, h2, h3 { font-family: var(--font-heading) }
 
 .masthead { display: flex; flex-wrap: wrap; align-items: center; gap: 0.25rem 2rem }
 .masthead h1 { font-size: 1.7rem; font-weight: 400; letter-spacing: 0 }
+.masthead > button { margin-left: auto }
 .masthead em { color: var(--apple-red) }
 
 /* The picture is as wide as the window's height allows, so that a whole turn needs no scrolling. */

@@ -1,9 +1,11 @@
 // One Tree, Twelve Apples: a game of grafting.
+import icons { Icon }
 import widgets/dialog
 import widgets/toasts
 import widgets/tooltips
 import ./autumn { Autumn, Growing }
 import ./bench
+import ./ending
 import ./play
 import ./scene { Scene }
 import ./shelf { Shelf }
@@ -13,7 +15,15 @@ view Page() {
   <div class="page light" on.keydown.escape={bench.step_back()}>
     <header class="masthead">
       <h1>"One Tree, " <em>"Twelve Apples"</em></h1>
+      <button class="ghost small" on.click={ending.plant_anew()}>
+        <Icon name={icons.shovel}/>"New tree"
+      </button>
     </header>
+    if play.was_unreadable {
+      <p class="alert warning" role="alert">
+        "The saved tree couldn't be read, so here's a new one."
+      </p>
+    }
     <main class="yard">
       <Scene/>
       <aside class="notebook" aria-label="Notebook">

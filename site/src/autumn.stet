@@ -1,6 +1,7 @@
 // The notebook's page from spring until the harvest.
 import icons { Icon }
 import ./crate { Crate }
+import ./ending { LastWord, Ribbons }
 import ./play
 import ./report
 import ./words
@@ -31,10 +32,20 @@ pub view Autumn() {
     <h2>"Autumn, year {game.year()}"</h2>
     <p class="weather" role="status">{words.harvest(autumn.summer())}</p>
   </header>
-  <div class="leaf" tabindex="0"><Crate report={told} wishes={game.garden.wishes()}/></div>
+  <div class="leaf" tabindex="0">
+    if game.is_over() { <LastWord game={game}/> }
+    <Crate report={told} wishes={game.garden.wishes()}/>
+    if not game.is_over() { <Ribbons/> }
+  </div>
   <footer>
-    <button class="primary" autofocus on.click={play.begin_winter()}>
-      <Icon name={icons.snowflake}/>"On to winter"
-    </button>
+    if game.is_over() {
+      <button class="primary" on.click={ending.plant_anew()}>
+        <Icon name={icons.shovel}/>"Plant another tree"
+      </button>
+    } else {
+      <button class="primary" autofocus on.click={play.begin_winter()}>
+        <Icon name={icons.snowflake}/>"On to winter"
+      </button>
+    }
   </footer>
 }

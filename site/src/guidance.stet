@@ -40,8 +40,7 @@ pub fn ask_neighbor() {
   }
 }
 
-// What the gardener may have overlooked. An untouched winter counts, since it's one stray click
-// from the autumn before.
+// What the gardener may have overlooked.
 fn second_thoughts(game: Game) -> List<Text> {
   summer = game.forecast(game.tree())
   doomed = twelve.filter(variety => {
@@ -49,7 +48,6 @@ fn second_thoughts(game: Game) -> List<Text> {
   })
 
   var thoughts = List<Text>()
-  if game.days.is_empty() { thoughts.push("You haven't done a job this winter.") }
   if game.days_left() > 0 and not game.basket().is_empty() {
     thoughts.push("You haven't grafted {words.names(game.basket())}.")
   }

@@ -17,6 +17,7 @@ var passing: Season? = none
 live saved = storage.slot("game", @first_game)
 
 pub live current = @saved.value
+pub live was_unreadable = @saved.is_unreadable
 pub live season: Season = if @current.is_winter { :winter } else { @passing else :autumn }
 
 // This year's summer, which in winter is still a forecast.
@@ -49,5 +50,7 @@ pub action ripen() {
 
   @passing = none
 }
+
+pub fn start_again() { @saved.set(fresh_game()) }
 
 pub fn begin_winter() { @saved.change(it => it.begin_winter()) }

@@ -1,0 +1,69 @@
+import json
+import test_tabs { css, open_blank_tab }
+import ./garden
+import ./varieties
+import ./helpers { advised_game }
+import ./page_helpers { first_winter, grow, open_game, tend }
+
+with test_tabs
+
+test "a tree can be brought to all twelve through the page alone" {
+  set_time_limit(120s)
+
+  tab = open_game(Game(garden.Garden { seed: 2 }))
+  for year in 1..=6 {
+    if year > 1 { tab.click("On to winter") }
+    while not tab.is_disabled("Ask a neighbor") {
+      tab.click("Ask a neighbor")
+      if not tab.is_visible("Do it (1 day)") { break }
+      tab.click("Do it (1 day)")
+    }
+
+    grow(tab)
+  }
+
+  expect tab.is_visible("One tree, twelve apples!") and not tab.is_visible("On to winter")
+  expect tab.texts(css(".ribbon-together b")) == ["Year 6"] and tab.count(css(".ribbons .won")) == 3
+  for variety in varieties.twelve {
+    picked = tab.count(css(".fruit [data-apple={variety.name}]"))
+    expect picked > 0
+      and tab.texts(css(".crate li:has([data-apple={variety.name}]) .count")) == ["× {picked}"]
+  }
+}
+
+test "a neglected tree ends after twelve years with no ribbon" {
+  var neglected = first_winter()
+  for _ in 0..11 {
+    neglected.ripen()
+    neglected.begin_winter()
+  }
+
+  tab = open_game(neglected)
+  grow(tab)
+  expect tab.is_visible("Twelve years have gone by")
+  expect tab.texts(css(".ribbons b")) == ["0 of 3", "0 of 12", "0 of 12"]
+  tab.click("Plant another tree")
+  tab.click("Start again")
+  expect tab.texts(css(".notebook h2")) == ["Winter, year 1 of 12"]
+}
+
+test "starting again asks first, and declining keeps the tree" {
+  tab = open_game(first_winter())
+  tend(tab, 4, "Prune")
+  tab.click("New tree")
+  tab.press("escape")
+  expect tab.texts(css(".diary li")) == ["Prune A1"]
+  tab.click("New tree")
+  tab.click("Start again")
+  tab.reload()
+  expect tab.is_visible("4 days left")
+}
+
+test "a saved game that breaks the rules isn't played" {
+  saved = json.encode(advised_game(2, 2))
+  tab = open_blank_tab()
+  tab.store(:local, "game", saved.replace(`"wood":"plain"`, `"wood":"moonglass"`))
+  tab.visit("/")
+  expect tab.is_visible("The saved tree couldn't be read, so here's a new one.")
+  expect tab.texts(css(".notebook h2")) == ["Winter, year 1 of 12"]
+}
