@@ -1,8 +1,10 @@
 // One Tree, Twelve Apples: a game of grafting.
 import icons { Icon }
 import widgets/dialog
+import widgets/tabs
 import widgets/toasts
 import widgets/tooltips
+import ./album { Album }
 import ./autumn { Autumn, Growing }
 import ./bench
 import ./ending
@@ -11,11 +13,33 @@ import ./scene { Scene }
 import ./shelf { Shelf }
 import ./winter { Winter }
 
+table Part | title: Str {
+  backyard | "Backyard"
+  album    | "Album"
+}
+
+var part = Part.backyard
+
 view Page() {
   <div class="page light" on.keydown.escape={bench.step_back()}>
     <header class="masthead">
       <h1>"One Tree, " <em>"Twelve Apples"</em></h1>
-      <button class="ghost small" on.click={ending.plant_anew()}>
+      <tabs.Tabs
+        id="parts"
+        aria-label="Pages"
+        items={Part.all}
+        selected={@part}
+        on.select={@part = value}
+      >
+        view label(it) { {it.title} }
+      </tabs.Tabs>
+      <button
+        class="ghost small"
+        on.click={
+          @part = :backyard
+          ending.plant_anew()
+        }
+      >
         <Icon name={icons.shovel}/>"New tree"
       </button>
     </header>
@@ -24,19 +48,30 @@ view Page() {
         "The saved tree couldn't be read, so here's a new one."
       </p>
     }
-    <main class="yard">
-      <Scene/>
-      <aside class="notebook" aria-label="Notebook">
-        match play.season {
-          :winter => <Winter/>
-          :spring | :summer => <Growing/>
-          :autumn => <Autumn/>
+    <main>
+      <tabs.Panel id="parts">
+        match @part {
+          :backyard => <Yard/>
+          :album => <Album/>
         }
-      </aside>
-      <Shelf/>
+      </tabs.Panel>
     </main>
     <tooltips.Tooltips/>
     <toasts.ToastList/>
     <dialog.ConfirmDialog/>
+  </div>
+}
+
+view Yard() {
+  <div class="yard">
+    <Scene/>
+    <aside class="notebook" aria-label="Notebook">
+      match play.season {
+        :winter => <Winter/>
+        :spring | :summer => <Growing/>
+        :autumn => <Autumn/>
+      }
+    </aside>
+    <Shelf/>
   </div>
 }
