@@ -3,8 +3,8 @@ import random
 import ./apple_view { Apple }
 import ./curves { Point }
 import ./frame
-import ./harvest { Crop, Health, Summer }
-import ./limbs { Limb }
+import ./harvest { Health, Summer }
+import ./limbs { Limb, apple_scale }
 import ./looks { Season, look_of }
 
 table lushness(health: Health?) -> F64 {
@@ -83,20 +83,15 @@ fn petals(center: Point, angle: F64) -> Text {
     .join("")
 }
 
-// Apples hang in a spiral from the end of their tip, so that any number make a tight cluster.
-fn apple_points(limb: Limb, crop: Crop) -> List<Point> {
-  List.filled_by(crop.apples(), i => {
-    limb.curve.end.plus(Point(0.0, 25.0 * F64(i).sqrt()).turned(137.5 * F64(i) - 80.0))
-  })
-}
-
 pub view Fruit(limbs: List<Limb>, summer: Summer) {
   <g class="fruit">
     for limb in limbs {
       crop = summer.crop_at(limb.place) else continue
       <g data-place={limb.place}>
-        for i, point in apple_points(limb, crop) key i {
-          <g transform="translate({point.svg()}) scale(0.92)"><Apple variety={crop.variety}/></g>
+        for i, point in limb.apple_points(crop.apples()) key i {
+          <g transform="translate({point.svg()}) scale({apple_scale(crop.apples()).to_fixed(2)})">
+            <Apple variety={crop.variety}/>
+          </g>
         }
       </g>
     }

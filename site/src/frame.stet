@@ -48,8 +48,8 @@ const ends: List<(Int, Int)> = [
   (-335, 222), (-338, 318), (-282, 405), (-208, 470), (-128, 488), (-45, 530),
   (52, 542), (140, 498), (228, 455), (295, 378), (345, 300), (338, 205),
   (-400, 165), (-430, 238), (-432, 312), (-400, 385), (-368, 448), (-322, 505),
-  (-280, 540), (-222, 578), (-165, 592), (-108, 572), (-72, 632), (-15, 608),
-  (38, 645), (98, 615), (150, 590), (205, 565), (262, 548), (308, 500),
+  (-272, 540), (-222, 578), (-165, 592), (-108, 572), (-72, 632), (-15, 608),
+  (38, 645), (98, 615), (150, 590), (205, 565), (258, 548), (308, 500),
   (358, 455), (392, 392), (425, 338), (435, 275), (425, 208), (392, 145),
 ]
 

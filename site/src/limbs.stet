@@ -4,8 +4,10 @@ import ./frame { Place, below, place_count, trunk }
 import ./tree { Tree }
 import ./varieties { Variety }
 
-// How far a stone pulls down the end of a branch.
-const droop = 36.0
+// How far a stone pulls down the end of a branch. The outermost are short, and close together.
+fn droop_of(place: Place) -> F64 {
+  if place < frame.fork_count { 36.0 } else { 24.0 }
+}
 
 // A length of one wood, between two places on a limb's curve.
 pub data Piece { wood: Variety, from: F64, to: F64 }
@@ -40,6 +42,7 @@ pub fn curve_of(place: Place, is_tied: Bool = false) -> Curve {
   sway = [12.0, -12.0][place % 2] * if place == trunk { 0.4 } else { 1.0 }
   leaving = start.plus(parent.toward(chord.unit(), 0.7).turned(sway).times(reach))
   if is_tied {
+    droop = droop_of(place)
     end = end_point(place).plus(Point(0.0, droop))
     return Curve { start, leaving, nearing: start.toward(end, 0.75).plus(Point(0.0, -droop)), end }
   }
@@ -129,4 +132,15 @@ pub fn Limb.tape_turns(self, t: F64) -> Text {
   [-0.045, -0.005]
     .map(at => "M{@beside(t + at, -1.25).svg()}L{@beside(t + at + 0.045, 1.25).svg()}")
     .join("")
+}
+
+// The apples of a heavy crop are smaller, as on a real tree.
+pub fn apple_scale(count: Size) -> F64 { (1.0 - 0.06 * F64(count)).clamp(0.55, 1.0) }
+
+// Apples hang in a spiral from the end of their tip, so that any number make a tight cluster.
+pub fn Limb.apple_points(self, count: Size) -> List<Point> {
+  List.filled_by(count, i => {
+    out = Point(0.0, 27.0 * apple_scale(count) * F64(i).sqrt())
+    @curve.end.plus(out.turned(137.5 * F64(i) - 80.0))
+  })
 }

@@ -28,3 +28,16 @@ test "at each fork, the branch with the greater height is drawn higher" {
     expect curve_of(a, is_tied: true).end.y > curve_of(a).end.y
   }
 }
+
+// A tip's marker is 48 wide and 28 high.
+test "no two markers overlap, whether or not their tips are tied down" (
+  is_a_tied: Bool,
+  is_b_tied: Bool,
+) {
+  for a in 1..place_count {
+    for b in 1..a {
+      gap = curve_of(a, is_tied: is_a_tied).end.minus(curve_of(b, is_tied: is_b_tied).end)
+      expect frame.carries(b, a) or gap.x.abs() >= 48.0 or gap.y.abs() >= 28.0
+    }
+  }
+}

@@ -30,7 +30,7 @@ fn Area.overlap(self, other: Area) -> F64 {
 fn choices(knot: Point, width: F64) -> List<Area> {
   outward = knot.minus(Point(0.0, -200.0)).unit()
   turns = [0.0, 30.0, -30.0, 60.0, -60.0, 90.0, -90.0, 120.0, -120.0, 150.0, -150.0, 180.0]
-  [28.0, 44.0, 62.0, 84.0, 110.0].flat_map(gap => {
+  [28.0, 44.0, 62.0, 84.0, 110.0, 140.0].flat_map(gap => {
     turns.map(turn => {
       way = outward.turned(turn)
       offset = Point(way.x * (gap + width / 2.0), way.y * (gap + tag_height / 2.0))
@@ -46,21 +46,21 @@ fn crowding(area: Area, taken: [Area]) -> Int {
   covered.round().to_int_clamped()
 }
 
-// Each tag takes the first clear place. The end of every limb is kept clear for its fruit or its
-// marker, and more so for a heavy crop, and so is the middle, where the joins are.
-pub fn tags_for(limbs: [Limb], summer: Summer) -> List<Tag> {
-  var taken = limbs.map(limb => {
-    apples = summer.crop_at(limb.place)?.apples() else 0
-    size = if not limb.is_tip { 28.0 } else if apples > 1 { 66.0 } else { 46.0 }
-    Area { center: limb.curve.end, width: size, height: size }
-  })
+fn square(center: Point, side: F64) -> Area { Area { center, width: side, height: side } }
 
-  for limb in limbs {
-    taken.push(Area { center: limb.curve.at(0.45), width: 24.0, height: 24.0 })
-  }
+// A limb's marker, its joins and its apples.
+fn kept_clear(limb: Limb, summer: Summer) -> List<Area> {
+  count = summer.crop_at(limb.place)?.apples() else 0
+  apples = limb.apple_points(count).map(point => square(point, 42.0 * limbs.apple_scale(count)))
+  marker = square(limb.curve.end, if limb.is_tip { 48.0 } else { 30.0 })
+  apples + [marker, square(limb.curve.at(0.45), 22.0)]
+}
 
+// Each tag takes the nearest clear place, or else the least crowded.
+pub fn tags_for(branches: [Limb], summer: Summer) -> List<Tag> {
+  var taken = branches.flat_map(limb => kept_clear(limb, summer))
   var tags = List<Tag>()
-  for limb in limbs {
+  for limb in branches {
     if not limb.is_tip or limb.wood == :plain { continue }
     width = 24.0 + 8.2 * F64(limb.wood.label.size)
     area = choices(limb.curve.end, width).min_by(area => crowding(area, taken)) else never
