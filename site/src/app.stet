@@ -5,6 +5,7 @@ import widgets/tabs
 import widgets/toasts
 import widgets/tooltips
 import ./album { Album }
+import ./almanac { Almanac }
 import ./autumn { Autumn, Growing }
 import ./bench
 import ./ending
@@ -16,6 +17,7 @@ import ./winter { Winter }
 table Part | title: Str {
   backyard | "Backyard"
   album    | "Album"
+  almanac  | "Almanac"
 }
 
 var part = Part.backyard
@@ -53,6 +55,7 @@ view Page() {
         match @part {
           :backyard => <Yard/>
           :album => <Album/>
+          :almanac => <Almanac/>
         }
       </tabs.Panel>
     </main>
