@@ -11,6 +11,9 @@
   --faded-ink: #6b5c45;
   --rule: #ddcfae;
   --apple-red: #b02e24;
+
+  /* The picture is as wide as the window's height allows, so that a whole turn needs no scrolling. */
+  --picture-width: max(47rem, (100dvh - 11.6rem) * 4 / 3);
 }
 
 :root, body { background: var(--paper) }
@@ -23,18 +26,16 @@ h1, h2, h3 { font-family: var(--font-heading) }
 [data-health="hungry"] { --health-fill: #ffe6a3; --health-ink: #754a00 }
 [data-health="starving"] { --health-fill: #ffd2c9; --health-ink: #9a2015 }
 
-.page { display: grid; gap: 0.6rem; max-width: 96rem; margin: auto; padding: 0.6rem 1.25rem 1rem; background: none; color: var(--ink); outline: none }
+.page { display: grid; gap: 0.6rem; max-width: calc(var(--picture-width) + 27.5rem); margin: auto; padding: 0.6rem 1.25rem 1rem; background: none; color: var(--ink); outline: none }
 
 .masthead { display: flex; flex-wrap: wrap; align-items: center; gap: 0.25rem 2rem }
 .masthead h1 { font-size: 1.7rem; font-weight: 400; letter-spacing: 0 }
 .masthead > button { margin-left: auto }
 .masthead em { color: var(--apple-red) }
 
-/* The picture is as wide as the window's height allows, so that a whole turn needs no scrolling. */
 .yard {
   display: grid;
-  grid-template-columns: minmax(0, max(34rem, (100dvh - 11.6rem) * 4 / 3)) 24rem;
-  justify-content: center;
+  grid-template-columns: minmax(0, 1fr) 24rem;
   gap: 0.6rem 1rem;
   outline: none;
 }
@@ -45,6 +46,9 @@ h1, h2, h3 { font-family: var(--font-heading) }
 .canopy, .blossom, .fruit { animation: appear 0.8s ease-out }
 .canopy g { transition: fill 0.9s }
 
+.snow { animation: fall 7s linear infinite }
+
+@keyframes fall { to { stroke-dashoffset: -160 } }
 @keyframes appear { from { opacity: 0 } }
 
 .notebook {
@@ -60,6 +64,8 @@ h1, h2, h3 { font-family: var(--font-heading) }
 .notebook > header { display: grid; gap: 0.2rem; padding: 0.85rem 1rem 0.7rem; border-bottom: 3px double var(--rule) }
 .notebook > footer > * { flex: auto }
 .notebook > footer { display: flex; flex-wrap: wrap; gap: 0.5rem; padding: 0.7rem 1rem 0.85rem; border-top: 1px solid var(--rule) }
+.notebook button:not([class]) { background: #efe3c6 }
+.notebook button:not([class]):hover:enabled { background: #e6d6ae }
 .notebook h2 { font-size: 1.45rem; font-weight: 400 }
 .notebook h2 small { color: var(--faded-ink); font-size: 0.95rem }
 .notebook h3 { font-size: 1.15rem }
@@ -82,6 +88,12 @@ h1, h2, h3 { font-family: var(--font-heading) }
   .masthead h1 { font-size: 1.4rem }
   .yard { grid-template-columns: minmax(0, 1fr) }
   .notebook { grid-area: 2 / 1; contain: none }
+}
+
+/* On a phone the tree stays in view while the notebook scrolls under it. */
+@media (max-width: 36rem) and (orientation: portrait) {
+  html { scroll-padding-top: 76vw }
+  .scene { position: sticky; top: 0; z-index: 2; margin-inline: -0.6rem; border-radius: 0 }
 }
 
 @media (prefers-reduced-motion: reduce) {

@@ -33,6 +33,38 @@ pub view Backyard(season: Season) {
     <path d={fence_path} fill={tint.fence}/>
     <path d="M-520-8q260-14 520-8t520 4V60H-520z" fill={tint.ground}/>
     <ellipse cx="0" cy="8" rx="190" ry="13" fill="#3c4a3a" opacity="0.08"/>
+    if season == :winter { <Snow/> <Robin/> }
+  </g>
+}
+
+// Each flake is a dash of no length, so moving the dashes along makes the snow fall.
+const snow_path: Text =
+  List.filled_by(16, i => "M{i * 68 - 500} {-720 - i * i * 37 % 160}q40 250 0 480t10 480").join("")
+
+view Snow() {
+  <path
+    class="snow"
+    d={snow_path}
+    fill="none"
+    stroke="#fff"
+    stroke-width="6"
+    stroke-linecap="round"
+    stroke-dasharray="0 160"
+  />
+}
+
+view Robin() {
+  <g transform="translate(360 -76)">
+    <path d="M-1-6v7M4-6v7" stroke="#4d3620" stroke-width="1.5"/>
+    <path d="M-13-22a8 8 0 0 1 15-3q4 6 18 3l-7 9a12 11 0 0 1-25-3z" fill="#86705a"/>
+    <path d="M-13-22q8 0 10 7q1 6 1 10q-11-2-11-17" fill="#e0653a"/>
+    <path
+      d="M-13-25l-5 2l5 2M-8-25h0"
+      stroke="#33271a"
+      stroke-width="2.2"
+      stroke-linecap="round"
+      stroke-linejoin="round"
+    />
   </g>
 }
 

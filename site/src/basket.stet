@@ -68,7 +68,7 @@ fn temper(variety: Variety) -> Str {
 
 pub view Traits(variety: Variety) {
   <span class="traits">
-    "{temper(variety)}: vigor {variety.vigor}, {variety.thirst} sap an apple"
+    "{temper(variety)} · vigor {variety.vigor} · {variety.thirst} sap for an apple"
   </span>
 }
 

@@ -17,7 +17,7 @@ pub view Welcome(game: Game) {
     </p>
     <p>
       if game.days.is_empty() {
-        "Pick up a twig to graft it. Then choose the greedy branches near it, and prune them or tie them down."
+        "Pick up a twig to graft it. Then choose the greedy branches near it, and prune them or tie them down. Each job takes a day."
       } else {
         "Choose any branch to see what it's up against, or to prune it or tie it down. When you're done, let the tree grow."
       }
@@ -26,10 +26,16 @@ pub view Welcome(game: Game) {
 }
 
 pub view Key() {
-  <p class="key">
-    <span data-health="hungry">"5/7"</span>
-    " on a tip means that it will get 5 sap, and that one apple takes 7."
-  </p>
+  <div class="key">
+    <p>
+      <span data-health="hungry">"5/7"</span>
+      " means that a tip will get 5 sap, and that one apple takes 7."
+    </p>
+    <p>
+      <span data-health="fruiting">"bears"</span>" "<span data-health="hungry">"hungry"</span>" "
+      <span data-health="starving">"starving"</span>
+    </p>
+  </div>
 }
 
 pub fn ask_neighbor() {

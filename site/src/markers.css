@@ -31,3 +31,10 @@
 .offer { animation: beckon 1.4s ease-in-out infinite alternate }
 
 @keyframes beckon { to { scale: 1.12 } }
+
+/* On a phone there's room for one large number, and its color says whether that's enough. */
+@media (max-width: 36rem) {
+  .gauge, .fork { scale: 1.6 }
+  .gauge rect { x: -15px; width: 30px }
+  .gauge tspan { display: none }
+}

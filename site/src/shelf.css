@@ -1,6 +1,7 @@
 .shelf { container-type: inline-size; display: grid; gap: 0.1rem }
 
 .tally { display: flex; justify-content: space-between; color: var(--faded-ink); font-size: 0.9rem }
+.tally small { font-size: inherit }
 .tally b { color: var(--ink) }
 
 ul { display: grid; grid-template-columns: repeat(12, minmax(0, 1fr)); margin: 0; padding: 0; list-style: none }
@@ -18,9 +19,13 @@ li :global(.apple) { align-self: end; margin-bottom: -0.15rem; filter: brightnes
 .tasted :global(.apple) { filter: none; opacity: 1 }
 
 .label { font: 0.8rem var(--font-heading); letter-spacing: -0.01em }
-.wish { position: absolute; top: 0.2rem; right: 8%; font-size: 0.85rem }
+li .wish { position: absolute; top: 0.2rem; right: 8%; font-size: 0.85rem }
 .fed { align-self: end; padding: 0 0.4rem; border-radius: 1rem; background: var(--health-fill); color: var(--health-ink); font-size: 0.75rem; font-weight: 700; line-height: 1.05rem }
 
 @container (max-width: 46rem) {
   ul { grid-template-columns: repeat(6, minmax(0, 1fr)) }
+}
+
+@container (max-width: 50rem) {
+  .label { font-size: 0.72rem }
 }

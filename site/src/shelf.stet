@@ -15,6 +15,9 @@ pub view Shelf() {
         <b>"{bench.summer.ripe().size}"</b>
         " of 12 {if play.season == :autumn { "bore" } else { "will bear" }} this year"
       </span>
+      <small class="wide-only">
+        <i class="wish"><Icon name={icons.heart}/></i>" You most want to taste these"
+      </small>
       <span><b>"{play.tasted.size}"</b>" tasted so far"</span>
     </p>
     <ul>
