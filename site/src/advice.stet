@@ -14,7 +14,7 @@ pub fn ways_to_graft(game: Game, place: Place, twig: Variety) -> List<Variety?> 
     if piece != stock and piece != twig { ways.push(piece) }
   }
 
-  ways.retain(bridge => joins.takes(stock, bridge, twig))
+  ways.retain(bridge => Job.graft(place, twig, bridge).done_to(game.tree()) is not none)
   ways.sort_by(bridge => (bridge is not none, -joins.quality(stock, bridge, twig)))
   ways
 }

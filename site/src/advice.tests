@@ -38,3 +38,10 @@ test "there's no advice once the days are used up" {
   for place in [4, 5, 6, 7] { expect game.work(:prune(place)) }
   expect suggest(game) is none
 }
+
+test "a graft that would change nothing isn't offered" {
+  var game = Game(Garden { seed: 1 })
+  expect ways_to_graft(game, 5, :ladybird) == [none, :lamplighter]
+  expect game.work(:graft(5, :ladybird, none))
+  expect ways_to_graft(game, 5, :ladybird) == [:lamplighter]
+}

@@ -30,6 +30,9 @@ pub view Basket(game: Game) {
       }
     </section>
   }
+}
+
+pub view Cuttings(game: Game) {
   if not game.cuttings().is_empty() {
     <section class="cuttings">
       <h4>"Cuttings from your own tree"</h4>
@@ -37,11 +40,10 @@ pub view Basket(game: Game) {
         <button
           class="plain"
           aria-label="Take a cutting of {twig.label}"
-          data-tip={twig.label}
           disabled={game.days_left() == 0}
           on.click={bench.pick_up(twig)}
         >
-          <AppleIcon variety={twig}/>
+          <AppleIcon variety={twig}/>{twig.label}
         </button>
       }
     </section>

@@ -52,7 +52,7 @@ test "a plan warns that a vigorous twig would rob a delicate one" {
   tab.click(marker(4))
   expect tab.texts(css(".effects li"))
     == ["Lamplighter loses its last tip", "Satchel will bear 10/5"]
-  expect tab.is_visible("Sap: Ladybird −2.")
+  expect tab.is_visible("Sap: Ladybird\u{a0}−2.")
 }
 
 test "a glass goes onto plain wood by way of a russet, which is drawn between them" {

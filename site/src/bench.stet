@@ -63,7 +63,7 @@ pub fn touch(place: Place) {
 
 fn try_twig(twig: Variety, place: Place) {
   game = play.current
-  if advice.best_graft(game, place, twig) is some(job) and game.try_out(job) is not none {
+  if advice.best_graft(game, place, twig) is some(job) {
     plan(job)
   } else {
     toasts.show(words.refusal(game.tree(), place, twig), kind: :warning)

@@ -65,7 +65,7 @@ view Effects(changes: List<Change>) {
 }
 
 fn gain_in_words(change: Change) -> Text {
-  "{change.variety.label} {if change.gain() > 0 { "+" } else { "−" }}{change.gain().abs()}"
+  "{change.variety.label}\u{a0}{if change.gain() > 0 { "+" } else { "−" }}{change.gain().abs()}"
 }
 
 view Effect(change: Change) {

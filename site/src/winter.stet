@@ -1,6 +1,6 @@
 // The notebook's page in winter.
 import icons { Icon }
-import ./basket { Basket, TwigCard }
+import ./basket { Basket, Cuttings, TwigCard }
 import ./bench
 import ./branch_card { BranchCard }
 import ./game { Game, days_per_winter }
@@ -29,6 +29,7 @@ pub view Winter() {
         if game.year() == 1 { <Welcome game={game}/> }
         <Basket game={game}/>
         <Diary game={game}/>
+        <Cuttings game={game}/>
         if game.year() <= 2 { <Key/> }
       }
       :holding(twig) => <TwigCard twig={twig}/>
