@@ -27,8 +27,16 @@ pub type Summer { pub readonly tree: Tree, pub readonly flow: Flow, pub readonly
     @tree.is_tip(crop.place) and crop.sap == @flow.units[crop.place]
   }
 
+// Where the places end that get their sap from those before this one.
+spec fn reached(place: Int) -> Int {
+  if place == 0 { 1 } else { min(2 * place + 2, place_count) }
+}
+
 pub fn summer(tree: Tree, from_roots: Size) -> Summer {
   claim result.tree == tree and result.flow.units[frame.trunk] == from_roots
+
+  // The tips together never drink more than the roots gave.
+  claim result.crops.sum(crop => crop.sap) <= from_roots
 
   // No tip is missed, and none is picked twice.
   claim every place in 0..place_count {
@@ -38,6 +46,8 @@ pub fn summer(tree: Tree, from_roots: Size) -> Summer {
   flow = sap.flow(tree, from_roots)
   var crops = List<Crop>()
   for place in 0..place_count {
+    // What has been drunk, and what is on its way to the places that are still to come.
+    invariant crops.sum(crop => crop.sap) + flow.units[place..reached(place)].sum() <= from_roots
     invariant every other in 0..place_count {
       crops.count(crop => crop.place == other)
         == if other < place and tree.is_tip(other) { 1 } else { 0 }

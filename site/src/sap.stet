@@ -62,6 +62,8 @@ pub fn divide(arriving: Size, strengths: [Size]) -> List<Size> {
 
 fn strengths_above(tree: Tree, fork: Fork) -> List<Size> {
   claim result.size == end_above(fork) - first_above(fork)
+  claim every i, strength in result { strength == strength_at(tree, first_above(fork) + i) }
+  claim result.sum() == whole_at(tree, fork)
   claim every i, strength in result { (strength > 0) == tree.has(first_above(fork) + i) }
 
   first = first_above(fork)
@@ -75,7 +77,25 @@ pub type Flow { pub readonly units: List<Size> } where units.size == place_count
     @units[first_above(fork)..end_above(fork)].sum() <= @units[fork]
   }
 
+spec fn strength_at(tree: Tree, place: Place) -> Int { pull_of(tree, place)?.strength() else 0 }
+
+// The strength of all the branches at a fork, of which only the trunk's has three.
+spec fn whole_at(tree: Tree, fork: Fork) -> Int {
+  first = first_above(fork)
+  third = if fork == trunk { strength_at(tree, 3) } else { 0 }
+  strength_at(tree, first) + strength_at(tree, first + 1) + third
+}
+
+// Says that a branch gets its part of what reaches its fork, rounded down.
+spec fn has_its_share(tree: Tree, units: [Size], place: Place) -> Bool {
+  fork = below(place)
+  whole = whole_at(tree, fork)
+  place < units.size
+    and units[place] == if whole == 0 { 0 } else { units[fork] * strength_at(tree, place) / whole }
+}
+
 pub fn flow(tree: Tree, from_roots: Size) -> Flow {
+  claim every place in 1..place_count { has_its_share(tree, result.units, place) }
   claim result.units[trunk] == from_roots
   claim every place in 0..place_count { tree.has(place) or result.units[place] == 0 }
 
@@ -84,6 +104,7 @@ pub fn flow(tree: Tree, from_roots: Size) -> Flow {
   for fork in 0..fork_count {
     invariant units.size == (if fork == 0 { 1 } else { 2 * fork + 2 })
       and units[trunk] == from_roots
+    invariant every place in 1..units.size { has_its_share(tree, units, place) }
     invariant every place in 0..units.size { tree.has(place) or units[place] == 0 }
     invariant every done in 0..fork {
       units[first_above(done)..end_above(done)].sum() <= units[done]
