@@ -1,5 +1,6 @@
 import test_tabs { css }
 import ./game { Game }
+import ./looks
 import ./page_helpers { first_winter, graft, marker, open_game }
 
 with test_tabs
@@ -64,8 +65,9 @@ test "a glass goes onto plain wood by way of a russet, which is drawn between th
   expect tab.texts(css(".bridge option")) == ["Satchel (join 64%)"]
   tab.click("Do it (1 day)")
   expect tab.count(css(".wood [data-place='18'] [data-wood]")) == 3
-  for wood in ["plain", "satchel", "moonglass"] {
-    expect tab.count(css(".wood [data-place='18'] [data-wood={wood}]")) == 1
+  for wood in [Variety.plain, :satchel, :moonglass] {
+    piece = css(".wood [data-place='18'] [data-wood={wood.name}]")
+    expect tab.attribute(piece, "fill") == "{looks.look_of(wood).bark}"
   }
 }
 

@@ -20,6 +20,7 @@ test "a branch's card shows how its fork is divided" {
   expect tab.texts(css(".shares b")) == ["8", "12"]
   expect tab.texts(css(".shares small"))
     == ["vigor 8 × height 5 × join 100%", "vigor 6 × height 9 × join 100%"]
+  expect tab.attribute(css(".shares .chosen .bar span"), "style")?.contains("width: 57%") == true
   expect tab.is_visible("Sap comes in whole units, so 1 stays in the wood.")
 
   tab.click(marker(10))

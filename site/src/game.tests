@@ -70,3 +70,11 @@ test "whatever is done, the harvest is the forecast and the game reads back" (
 
   expect json.try_decode<Game>(json.encode(game)) == game
 }
+
+test "a saved game with a thirteenth winter isn't loaded" {
+  var game = new_game()
+  for _ in 0..12 { pass_year(edit game) }
+  saved = json.encode(game)
+  expect json.try_decode<Game>(saved) == game
+  expect json.try_decode<Game>(saved.replace(`"is_winter":false`, `"is_winter":true`)) is none
+}

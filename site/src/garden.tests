@@ -30,3 +30,16 @@ test "the first tree has ten plain tips" (garden: Garden) {
   expect List.filled_by(frame.place_count, place => tree.is_tip(place)).count(it => it) == 10
   expect not varieties.twelve.any(variety => tree.grows(variety))
 }
+
+test "the roots give twelve more each year, and eight more or less by the weather" (
+  garden: Garden,
+  year: Year,
+) {
+  extra = match garden.weather(year) {
+    :dry => -8
+    :mild => 0
+    :wet => 8
+  }
+
+  expect garden.root_sap(year) == 80 + 12 * (year - 1) + extra
+}

@@ -1,0 +1,18 @@
+import test_tabs { css }
+import ./page_helpers { first_winter, marker, open_game }
+
+with test_tabs
+
+test "the three wishes have hearts" {
+  tab = open_game(first_winter())
+  expect tab.texts(css(".shelf li:has(.wish) .label")) == ["Inkwell", "Rosewater", "Hoarfrost"]
+}
+
+test "the shelf follows a plan, and goes back when it's dropped" {
+  tab = open_game(first_winter())
+  tab.click("Pick up Ladybird")
+  tab.click(marker(5))
+  expect tab.is_visible("1 of 12 will bear this year") and tab.texts(css(".shelf .fed")) == ["7/7"]
+  tab.click("Never mind")
+  expect tab.is_visible("0 of 12 will bear this year") and tab.count(css(".shelf .fed")) == 0
+}
