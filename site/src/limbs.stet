@@ -58,11 +58,7 @@ pub fn curve_of(place: Place, is_tied: Bool = false) -> Curve {
 
 // A branch is as thick as all that it carries needs it to be.
 fn width_of(tree: Tree, place: Place) -> F64 {
-  var load = 1.0
-  for other in 0..place_count {
-    if tree.has(other) and frame.carries(place, other) { load += 1.0 }
-  }
-
+  load = F64(1 + tree.count_carried(place))
   7.5 + 7.0 * load.sqrt() - F64(frame.depth(place)) * 0.5
 }
 

@@ -2,7 +2,6 @@
 import ./apple_view { AppleIcon }
 import ./bench
 import ./changes { Change }
-import ./frame { place_count }
 import ./jobs { Job }
 import ./join_view { Joinery }
 import ./note_card { NoteCard }
@@ -31,17 +30,10 @@ fn purpose(job: Job, tree: Tree) -> Text {
     :tie(_) => "A stone halves its height, and stops it from sprouting."
     :untie(_) => "It springs back to its full height, and can sprout again."
     _ if not tree.has(place) => "The twig goes on a bare bud, so nothing comes off."
+    _ if tree.is_tip(place) => "{words.branch(tree, place)} comes off."
     else => {
-      carried = List
-        .filled_by(place_count, other => tree.has(other) and frame.carries(place, other))
-        .count(it => it)
-      with_it = if carried > 0 {
-        ", with the {carried.with_noun("branch", "branches")} on it"
-      } else {
-        ""
-      }
-
-      "{words.branch(tree, place)} comes off{with_it}."
+      carried = tree.count_carried(place).with_noun("branch", "branches")
+      "{words.branch(tree, place)} comes off, with the {carried} on it."
     }
   }
 }

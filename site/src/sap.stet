@@ -19,20 +19,10 @@ pub fn pull_of(tree: Tree, place: Place) -> Pull? {
   stock = try tree.stock(place)
   height = frame.height(place)
   Pull {
-    vigor: branch.wood.vigor + count_carried(tree, place),
+    vigor: branch.wood.vigor + tree.count_carried(place),
     height: if branch.is_tied { height.ceil_div(2) } else { height },
     quality: joins.quality(stock, branch.bridge, branch.wood),
   }
-}
-
-fn count_carried(tree: Tree, place: Place) -> Size {
-  if place >= fork_count { return 0 }
-  var count: Size = 0
-  for above in first_above(place)..end_above(place) {
-    if tree.has(above) { count += 1 + count_carried(tree, above) }
-  }
-
-  count
 }
 
 // Shares out whole units in proportion to the strengths. What can't be shared evenly stays behind.

@@ -54,6 +54,17 @@ pub fn Tree.is_fork(self, place: Place) -> Bool {
 // A tip is a branch that nothing grows from. The tips are what bear fruit.
 pub fn Tree.is_tip(self, place: Place) -> Bool { @has(place) and not @is_fork(place) }
 
+// How many branches grow from this one, directly or by way of others.
+pub fn Tree.count_carried(self, place: Place) -> Size {
+  if place >= fork_count { return 0 }
+  var count: Size = 0
+  for above in frame.first_above(place)..frame.end_above(place) {
+    if @has(above) { count += 1 + @count_carried(above) }
+  }
+
+  count
+}
+
 pub fn Tree.grows(self, variety: Variety) -> Bool {
   @branches.any(branch => branch?.wood == variety)
 }
