@@ -42,7 +42,7 @@ left it to the album and leaves the earlier pages alone.
 
 These are only tested:
 
-- What a branch's pull is (vigor × height × join), how much sap an apple takes, and when a branch
+- What a branch's pull is (vigor × height × join), how sap adds up to apples, and when a branch
   sprouts or withers.
 - Which twigs and bridges you have, the weather, the advice and the ribbons.
 - That a saved game reads back, and that one which breaks a rule is refused.

@@ -53,7 +53,7 @@ test "a plan warns that a vigorous twig would rob a delicate one" {
   tab.click(marker(4))
   expect tab.texts(css(".effects li"))
     == ["Lamplighter loses its last tip", "Satchel will bear 10/5"]
-  expect tab.is_visible("Sap: Ladybird\u{a0}−2.")
+  expect tab.is_visible("Sap at the best-fed tips: Ladybird\u{a0}−2.")
 }
 
 test "a glass goes onto plain wood by way of a russet, which is drawn between them" {
@@ -113,4 +113,11 @@ test "a twig that needs a bridge which the gardener lacks is refused, and the br
     "Moonglass won't take on Lamplighter without a Pearmain bridge, and you have none."
   )
   expect not tab.is_visible("Do it (1 day)")
+}
+
+test "a second, hungrier tip of a variety is no news" {
+  tab = open_game(second_winter())
+  tab.click("Take a cutting of Lamplighter")
+  tab.click(marker(19))
+  expect tab.is_visible("None of the twelve would gain or lose sap at its best-fed tip.")
 }

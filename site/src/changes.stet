@@ -1,4 +1,4 @@
-// What a job would do to each variety's harvest.
+// What a job would do to each variety, going by its best-fed tip.
 import ./harvest { Crop, Summer }
 import ./varieties { Variety, twelve }
 

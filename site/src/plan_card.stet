@@ -42,7 +42,7 @@ view Effects(changes: List<Change>) {
   slight = changes.filter(change => change.verdict() == :same)
 
   if changes.is_empty() {
-    <p class="slight">"It makes no difference to the twelve this summer."</p>
+    <p class="slight">"None of the twelve would gain or lose sap at its best-fed tip."</p>
   }
   if slight.size < changes.size {
     <ul class="effects">
@@ -52,7 +52,7 @@ view Effects(changes: List<Change>) {
     </ul>
   }
   if not slight.is_empty() {
-    <p class="slight">"Sap: {slight.map(gain_in_words).join(", ")}."</p>
+    <p class="slight">"Sap at the best-fed tips: {slight.map(gain_in_words).join(", ")}."</p>
   }
 }
 
