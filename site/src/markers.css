@@ -27,6 +27,9 @@
 .ghost { fill: #ffffff60; stroke: var(--apple-red); stroke-width: 1.5; stroke-dasharray: 5 4 }
 .bud { fill: none; stroke: #7d6a58; stroke-width: 2; stroke-dasharray: 3 5 }
 
+/* With a twig in hand, the tips that aren't offered step back. */
+:global(.picture):has(.offer) .marker > .gauge { --health-fill: #eceeef; --health-ink: #74797d }
+
 .offer rect { stroke-width: 2.5; stroke-dasharray: 5 3 }
 .offer { animation: beckon 1.4s ease-in-out infinite alternate }
 

@@ -18,7 +18,7 @@ li {
 li :global(.apple) { align-self: end; margin-bottom: -0.15rem; filter: brightness(0); opacity: 0.14; transition: filter 0.8s, opacity 0.8s }
 .tasted :global(.apple) { filter: none; opacity: 1 }
 
-.label { font: 0.8rem var(--font-heading); letter-spacing: -0.01em }
+.label { z-index: 1; font: 0.76rem var(--font-heading); letter-spacing: -0.01em }
 li .wish { position: absolute; top: 0.2rem; right: 8%; font-size: 0.85rem }
 .fed { align-self: end; padding: 0 0.4rem; border-radius: 1rem; background: var(--health-fill); color: var(--health-ink); font-size: 0.75rem; font-weight: 700; line-height: 1.05rem }
 

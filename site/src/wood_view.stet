@@ -20,7 +20,7 @@ view LimbWood(limb: Limb) {
   <g data-place={limb.place}>
     if limb.place == frame.trunk { <path d={roots} fill={look_of(limb.wood).bark}/> }
     if limb.is_tip { <Twiglets limb={limb}/> }
-    if limb.is_tied { <Stone from={limb.curve.at(0.72)}/> }
+    if limb.is_tied { <Stone from={limb.curve.at(0.6)}/> }
     <circle cx={end.x} cy={end.y} r={limb.end_width * 0.52} fill={look_of(limb.wood).bark}/>
     for i, piece in limb.pieces key i {
       <path
