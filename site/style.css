@@ -48,7 +48,7 @@ h1, h2, h3 { font-family: var(--font-heading) }
 
 .snow { animation: fall 7s linear infinite }
 
-@keyframes fall { to { stroke-dashoffset: -160 } }
+@keyframes fall { to { transform: translateY(160px) } }
 @keyframes appear { from { opacity: 0 } }
 
 .notebook {

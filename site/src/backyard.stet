@@ -37,9 +37,9 @@ pub view Backyard(season: Season) {
   </g>
 }
 
-// Each flake is a dash of no length, so moving the dashes along makes the snow fall.
+// Each flake is a dash of no length. They repeat every 160 units, which is as far as they fall.
 const snow_path: Text =
-  List.filled_by(16, i => "M{i * 68 - 500} {-720 - i * i * 37 % 160}q40 250 0 480t10 480").join("")
+  List.filled_by(24, i => "M{i * 44 - 505} {-880 - i * i * 37 % 160}V60").join("")
 
 view Snow() {
   <path

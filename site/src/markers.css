@@ -4,7 +4,7 @@
   stroke-linecap: round;
   stroke-dasharray: 0 17;
   opacity: 0.85;
-  animation: rise 1.3s linear infinite;
+  animation: rise 1.3s linear 8;
 }
 
 @keyframes rise { to { stroke-dashoffset: -17 } }

@@ -21,7 +21,9 @@ pub view Markers(summer: Summer) {
       <path class="bud" d={limbs.curve_of(offer.place).svg()}/>
     }
   }
-  <g class="sap">
+
+  // The sap runs for a while after each change, and then rests, to spare the battery.
+  <g class="sap" key={summer.flow.units.map(units => "{units}").join(" ")}>
     for limb in @branches {
       units = summer.flow.units[limb.place]
       if units > 0 {
