@@ -38,7 +38,7 @@ fn prospects(summer: Summer, place: Place) -> Text {
   units = summer.flow.units[place]
   var text = match summer.crop_at(place) {
     none if place == trunk => "The roots will send up {units} sap."
-    none => "It will pass {units} sap to the branches above it. Only tips bear."
+    none => "It will get {units} sap, and pass {summer.flow.leaving(place)} to the branches above it. Only tips bear."
     some(crop) if crop.apples() > 0 => "It will get {units} sap, and bear {words.apples(crop.apples())} at {crop.variety.thirst} each."
     some(crop) =>
       "It will get {units} sap, which is {crop.variety.thirst - units} short of an apple."
@@ -58,7 +58,7 @@ fn prospects(summer: Summer, place: Place) -> Text {
 view Shares(summer: Summer, fork: Fork, chosen: Place) {
   arriving = summer.flow.units[fork]
   (first, end) = (frame.first_above(fork), frame.end_above(fork))
-  left_over = arriving - summer.flow.units[first..end].sum()
+  left_over = arriving - summer.flow.leaving(fork)
 
   <h4>"The fork below divides {arriving} sap"</h4>
   <ul class="shares">

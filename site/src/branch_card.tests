@@ -1,4 +1,5 @@
-import test_tabs { css }
+import test_tabs { BrowserTab, css }
+import ./helpers
 import ./page_helpers { first_winter, marker, open_game }
 
 with test_tabs
@@ -37,4 +38,50 @@ test "the keyboard opens a card, and Escape or a second press closes it" {
   expect tab.count(css(".prospects")) == 1
   tab.press_in(marker(4), "space")
   expect tab.count(css(".prospects")) == 0
+}
+
+test "a fork's card counts only the sap that leaves it" {
+  tab = open_game(first_winter())
+  tab.click(marker(1))
+  expect [1, 4, 5].map(place => tab.texts(marker(place))) == [["21"], ["8"], ["12/4"]]
+  expect tab.texts(css(".prospects"))
+    == ["It will get 21 sap, and pass 20 to the branches above it. Only tips bear."]
+}
+
+// The sap on a branch's marker, which for a tip comes before a slash.
+fn sap_shown(tab: BrowserTab, place: Place) -> Int {
+  tab.texts(marker(place))[0].cut('/').0.to_int() else panic("a marker shows a number")
+}
+
+test "every card agrees with the numbers on the tree" {
+  set_time_limit(120s)
+
+  var game = helpers.advised_game(2, each(0, 4))
+  game.begin_winter()
+  tab = open_game(game)
+  places = helpers.places_of(game.tree()).filter(place => place != trunk)
+  for place in places {
+    tab.click(marker(place))
+    sap = sap_shown(tab, place)
+    above = places.filter(other => below(other) == place).map(other => sap_shown(tab, other))
+    told = tab.texts(css(".prospects"))[0]
+    if above.is_empty() {
+      expect told.starts_with("It will get {sap} sap, ") and not told.contains("pass")
+    } else {
+      expect told.starts_with("It will get {sap} sap, and pass {above.sum()} to ")
+    }
+
+    arriving = sap_shown(tab, below(place))
+    beside =
+      places.filter(other => below(other) == below(place)).map(other => sap_shown(tab, other))
+    left_over = arriving - beside.sum()
+    expect tab.is_visible("The fork below divides {arriving} sap")
+    expect tab.texts(css(".shares b")) == beside.map(share => "{share}")
+    expect tab.texts(css(".left-over"))
+      == if left_over == 0 {
+        []
+      } else {
+        ["Sap comes in whole units, so {left_over} stays in the wood."]
+      }
+  }
 }

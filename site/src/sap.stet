@@ -67,6 +67,13 @@ pub type Flow { pub readonly units: List<Size> } where units.size == place_count
     @units[first_above(fork)..end_above(fork)].sum() <= @units[fork]
   }
 
+// The units that go on from a place to the branches above it.
+pub fn Flow.leaving(self, place: Place) -> Size {
+  claim result <= @units[place]
+
+  if place >= fork_count { 0 } else { @units[first_above(place)..end_above(place)].sum() }
+}
+
 spec fn strength_at(tree: Tree, place: Place) -> Int { pull_of(tree, place)?.strength() else 0 }
 
 // The strength of all the branches at a fork, of which only the trunk's has three.
