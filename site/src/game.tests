@@ -29,6 +29,17 @@ test "a twig or a bridge that nobody has brought can't be used" {
   expect game.work(:graft(4, game.basket()[0], :plain))
 }
 
+test "a gift still serves as a bridge once it has been grafted, and bridging doesn't use it up" {
+  var game = new_game()
+  expect game.basket() == [:lamplighter, :satchel, :ladybird]
+  expect game.work(:graft(5, :ladybird, :lamplighter))
+  expect game.basket() == [:lamplighter, :satchel]
+
+  expect game.work(:graft(15, :lamplighter, :ladybird))
+  expect game.tree().branches[15]?.bridge == :ladybird
+  expect game.basket() == [:satchel]
+}
+
 test "nothing can be done in autumn, and a harvest isn't picked twice" {
   var game = new_game()
   expect game.work(:prune(4))

@@ -1,5 +1,7 @@
 import ./harvest { summer }
 import ./helpers { places_of, plain_tree }
+import ./joins
+import ./varieties { Variety }
 
 test "a well-fed tip grows two shoots of its own wood, and only one step in a year" {
   var tree = Tree()
@@ -14,6 +16,23 @@ test "plain wood sprouts on ten units, and a delicate one needs far more" {
   expect not will_sprout(summer(tree, 9), 1) and will_sprout(summer(tree, 10), 1)
   tree.graft(1, :dormouse, none)
   expect not will_sprout(summer(tree, 29), 1) and will_sprout(summer(tree, 30), 1)
+}
+
+// The most vigorous are held back only by needing the sap for two apples.
+test "each wood sprouts on two apples' sap, or once its sap times its vigor comes to 60" {
+  least_sap: List<(Variety, Size)> = [
+    (:plain, 10), (:bellringer, 10), (:thunderhead, 10), (:harlequin, 10), (:lamplighter, 12),
+    (:ladybird, 20), (:satchel, 10), (:foxcoat, 12), (:dormouse, 30), (:inkwell, 20),
+    (:rosewater, 20), (:hoarfrost, 20), (:moonglass, 30),
+  ]
+  expect least_sap.map(row => row.0) == Variety.all
+
+  for (wood, sap) in least_sap {
+    var tree = Tree()
+    tree.graft(1, wood, Variety.all.first_where(piece => joins.takes(:plain, piece, wood)))
+    expect after(summer(tree, sap - 1)).is_tip(1)
+    expect after(summer(tree, sap)).is_fork(1)
+  }
 }
 
 test "a tip that's tied down doesn't sprout" {

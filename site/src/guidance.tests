@@ -25,6 +25,18 @@ test "unused twigs are pointed out before the winter ends" {
   expect tab.is_visible("Spring, year 1")
 }
 
+test "unused twigs are pointed out only while there's a day left to graft them" {
+  tab = open_game(first_winter())
+  for place in [10, 11, 14] { tend(tab, place, "Prune") }
+  tab.click("Grow until autumn")
+  expect tab.is_visible("You haven't grafted Lamplighter, Satchel and Ladybird.")
+  tab.click("Keep working")
+
+  tend(tab, 15, "Prune")
+  tab.click("Grow until autumn")
+  expect tab.is_visible("Spring, year 1") and not tab.is_visible("Grow anyway")
+}
+
 test "a tip that's about to wither is pointed out" {
   tab = open_game(first_winter())
   graft(tab, "Ladybird", 10)
