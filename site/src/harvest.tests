@@ -1,4 +1,4 @@
-import ./helpers { patchwork, plain_tree }
+import ./helpers { Patchwork, plain_tree }
 
 test "a branch bears its own variety, and not its stock's or its bridge's" {
   var tree = plain_tree([1])
@@ -27,10 +27,6 @@ test "a tip starves below half its thirst" {
     == [:starving, :hungry, :hungry, :fruiting]
 }
 
-test "the tips never drink more than the roots give" (
-  woods: List<(Variety, Variety?)>,
-  cuts: List<Place>,
-  from_roots: u16,
-) {
-  expect summer(patchwork(woods, cuts), from_roots).crops.sum(crop => crop.sap) <= from_roots
+test "the tips never drink more than the roots give" (patchwork: Patchwork, from_roots: u16) {
+  expect summer(patchwork.tree(), from_roots).crops.sum(crop => crop.sap) <= from_roots
 }

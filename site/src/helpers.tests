@@ -21,19 +21,28 @@ pub fn places_of(tree: Tree) -> List<Int> {
   places
 }
 
-// Makes a patchwork from generated values. Each place gets the next of the woods, if that takes.
-pub fn patchwork(woods: [(Variety, Variety?)], cuts: [Place]) -> Tree {
+// The values that a tree is generated from.
+pub data Patchwork { woods: List<(Variety, Variety?)>, cuts: List<Place>, ties: List<Place> }
+
+// Each place gets the next of the woods, if that takes. Each tie goes on the first tip from its
+// place onward, so that few are wasted.
+pub fn Patchwork.tree(self) -> Tree {
   var tree = Tree()
-  if woods.is_empty() { return tree }
+  if @woods.is_empty() { return tree }
   for place in 1..frame.place_count {
-    (twig, bridge) = woods[place % woods.size]
+    (twig, bridge) = @woods[place % @woods.size]
     tree.graft(place, twig, bridge) catch _ {
       if tree.has(frame.below(place)) { tree.sprout(place) }
     }
   }
 
-  for place in cuts {
+  for place in @cuts {
     if place != frame.trunk { tree.cut(place) }
+  }
+
+  tips = places_of(tree).filter(place => place != frame.trunk and tree.is_tip(place))
+  for place in @ties {
+    if tips.first_where(tip => tip >= place) is some(tip) { tree.set_tied(tip, true) }
   }
 
   tree

@@ -1,4 +1,4 @@
-import ./helpers { patchwork, plain_tree }
+import ./helpers { Patchwork, plain_tree }
 import ./varieties { Variety }
 
 // The limbs in places 1, 2 and 3 have heights of 8, 11 and 8.
@@ -45,6 +45,12 @@ test "tying a branch down halves its height" {
   expect flow(tree, 90).units[1..4] == [30, 0, 60]
 }
 
+test "half of an odd height is rounded up" {
+  var tree = plain_tree([1, 2])
+  tree.set_tied(2, true)
+  expect flow(tree, 140).units[1..4] == [80, 60, 0]
+}
+
 // This works down from one place to the roots, where the real thing works up through them all.
 fn slow_sap(tree: Tree, from_roots: Int, place: Place) -> Int {
   if place == trunk { return from_roots }
@@ -64,12 +70,31 @@ fn slow_strength(tree: Tree, place: Place) -> Int {
     if tree.has(other) and frame.carries(place, other) { vigor += 1 }
   }
 
+  height = if branch.is_tied { (heights[place] + 1) / 2 } else { heights[place] }
   stock = tree.wood(below(place)) else panic("a branch has a stock")
-  vigor * frame.height(place) * joins.quality(stock, branch.bridge, branch.wood)
+  quality = match branch.bridge {
+    none => slow_join(stock, branch.wood)
+    some(piece) => slow_join(stock, piece) * slow_join(piece, branch.wood) / 100
+  }
+
+  vigor * height * quality
 }
 
-test "matches a slow model" (woods: List<(Variety, Variety?)>, cuts: List<Place>, from_roots: u16) {
-  tree = patchwork(woods, cuts)
+fn slow_join(a: Variety, b: Variety) -> Int {
+  if a == b { 100 } else if a.family == b.family { 90 } else { 80 }
+}
+
+// Each is 5, and one more for every 25 that the branch climbs in the drawing.
+const heights: List<Int> = [
+  5,
+  8, 11, 8,
+  5, 9, 9, 10, 9, 5,
+  3, 7, 6, 9, 8, 9, 9, 7, 9, 6, 7, 3,
+  2, 5, 4, 7, 6, 9, 7, 9, 9, 8, 9, 8, 9, 7, 8, 7, 8, 6, 8, 5, 6, 4, 5, 2,
+]
+
+test "matches a slow model" (patchwork: Patchwork, from_roots: u16) {
+  tree = patchwork.tree()
   units = flow(tree, from_roots).units
   for place in 0..place_count { expect units[place] == slow_sap(tree, from_roots, place) }
 }

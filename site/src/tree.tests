@@ -1,4 +1,4 @@
-import ./helpers { patchwork, places_of, plain_tree }
+import ./helpers { Patchwork, places_of, plain_tree }
 
 test "cutting a branch takes off all that it carries, and nothing else" {
   var tree = plain_tree([1, 2, 4, 5, 6, 10, 22])
@@ -33,8 +33,8 @@ test "a twig needs a branch to sit on, and the trunk stays" {
   expect tree.graft(0, :satchel, none) fails :is_trunk
 }
 
-test "a tree reads back as it was saved" (woods: List<(Variety, Variety?)>, cuts: List<Place>) {
-  tree = patchwork(woods, cuts)
+test "a tree reads back as it was saved" (patchwork: Patchwork) {
+  tree = patchwork.tree()
   expect json.try_decode<Tree>(json.encode(tree)) == tree
 }
 
