@@ -39,6 +39,12 @@ pub fn carries(base: Place, place: Place) -> Bool {
     and (base == trunk or base == parent or base == grandparent or base == below(grandparent))
 }
 
+// That's so however far up a place is: `carries` doesn't stop short of the crown.
+pub proof fn carries_by_steps(base: Place, place: Place) {
+  claim carries(base, place)
+    == (place != trunk and (base == below(place) or carries(base, below(place))))
+}
+
 // Where each branch ends, as its distance to the right of the trunk and its distance above the
 // ground. The rules and the drawing both read this, so a branch that looks higher pulls harder.
 const ends: List<(Int, Int)> = [

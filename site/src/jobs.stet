@@ -1,6 +1,7 @@
 // The things that the gardener can do to the tree in winter.
 import ./frame { Place, below, trunk }
-import ./tree { Tree }
+import ./joins
+import ./tree { Branch, Tree }
 import ./varieties { Variety }
 
 pub type Job =
@@ -25,8 +26,51 @@ pub fn is_site(tree: Tree, place: Place) -> Bool {
   place != trunk and (tree.has(place) or is_bud(tree, place))
 }
 
+// A graft needs a branch or a bud, and pieces that knit, and has to differ from what's there.
+pub spec fn Job.is_allowed_on(self, tree: Tree) -> Bool {
+  if @place() == trunk { return false }
+  match self {
+    :graft(place, twig, bridge) => {
+      stock = tree.wood(below(place)) else return false
+      is_there_already = tree.is_tip(place)
+        and tree.branches[place] == Branch { wood: twig, bridge }
+      tree.is_fork(below(place)) and joins.takes(stock, bridge, twig) and not is_there_already
+    }
+    :prune(place) => tree.has(place)
+    :tie(place) => tree.is_tip(place) and tree.branches[place]?.is_tied == false
+    :untie(place) => tree.branches[place]?.is_tied == true
+  }
+}
+
+// What a job leaves in each place. A tie changes nothing but the tie, even on its own branch.
+pub spec fn Job.leaves(self, tree: Tree, place: Place) -> Branch? {
+  was = tree.branches[place]
+  is_named = place == @place()
+  match self {
+    :graft(_, twig, bridge) if is_named => Branch { wood: twig, bridge }
+    :graft(base, _, _) | :prune(base) if is_named or frame.carries(base, place) => none
+    :tie(_) if is_named => was.map(branch => Branch { ..branch, is_tied: true })
+    :untie(_) if is_named => was.map(branch => Branch { ..branch, is_tied: false })
+    else => was
+  }
+}
+
 // The tree as a job would leave it, or none if the job can't be done to this tree.
 pub fn Job.done_to(self, tree: Tree) -> Tree? {
+  claim (result is not none) == @is_allowed_on(tree)
+  claim if result is some(after) {
+    every place in 0..frame.place_count { after.branches[place] == @leaves(tree, place) }
+  }
+
+  // No job puts wood on the tree but the twig that it names.
+  claim if result is some(after) {
+    every place in 0..frame.place_count {
+      not after.has(place)
+        or after.wood(place) == tree.wood(place)
+        or self is :graft(site, twig, _) and place == site and after.wood(place) == twig
+    }
+  }
+
   // A job never touches a branch but the one that it names, and those that grow from it.
   claim if result is some(after) {
     every other in 0..frame.place_count {

@@ -18,3 +18,11 @@ test "neither the trunk nor a bud can be pruned" {
   expect Job.prune(0).done_to(tree) is none and Job.prune(5).done_to(tree) is none
   expect Job.prune(4).done_to(tree) == plain_tree([1])
 }
+
+test "a grafted tip keeps its wood and its bridge when it's tied and untied" {
+  grafted = Job.graft(4, :moonglass, :satchel).done_to(plain_tree([1, 4])) else panic("it takes")
+  expect grafted.branches[4] == Branch { wood: :moonglass, bridge: :satchel }
+  tied = Job.tie(4).done_to(grafted) else panic("a tip can be tied")
+  expect tied.branches[4] == Branch { wood: :moonglass, bridge: :satchel, is_tied: true }
+  expect Job.untie(4).done_to(tied) == grafted
+}

@@ -47,6 +47,8 @@ pub fn Tree.stock(self, place: Place) -> Variety? {
 }
 
 pub fn Tree.is_fork(self, place: Place) -> Bool {
+  claim result == any above in 1..place_count { below(above) == place and @has(above) }
+
   if place >= fork_count { return false }
   @branches[frame.first_above(place)..frame.end_above(place)].any(branch => branch is not none)
 }
@@ -66,6 +68,8 @@ pub fn Tree.count_carried(self, place: Place) -> Size {
 }
 
 pub fn Tree.grows(self, variety: Variety) -> Bool {
+  claim result == any place in 0..place_count { @wood(place) == variety }
+
   @branches.any(branch => branch?.wood == variety)
 }
 
@@ -95,6 +99,10 @@ pub fn Tree.graft(edit self, place: Place, twig: Variety, bridge: Variety?) {
     other == place or carries(place, other) or @branches[other] == old @branches[other]
   }
 
+  claim if succeeds {
+    every other in 0..place_count { not (carries(place, other) and @has(other)) }
+  }
+
   if place == trunk { fail Refusal.is_trunk }
   stock = @stock(place) else fail Refusal.nothing_there
   if not joins.takes(stock, bridge, twig) { fail Refusal.incompatible }
@@ -106,6 +114,7 @@ pub fn Tree.graft(edit self, place: Place, twig: Variety, bridge: Variety?) {
 pub fn Tree.sprout(edit self, place: Place) {
   require not @has(place) and @has(below(place))
   claim @wood(place) == old @wood(below(place))
+  claim @branches[place] is some(shoot) and shoot == Branch { wood: shoot.wood }
   claim every other in 0..place_count { other == place or @branches[other] == old @branches[other] }
 
   @branches[place] = Branch { wood: @wood(below(place)) else never }
@@ -113,12 +122,16 @@ pub fn Tree.sprout(edit self, place: Place) {
 
 pub fn Tree.set_tied(edit self, place: Place, is_tied: Bool) {
   claim every other in 0..place_count { @wood(other) == old @wood(other) }
+  claim @branches[place] == (old @branches[place]).map(branch => Branch { ..branch, is_tied })
+  claim every other in 0..place_count { other == place or @branches[other] == old @branches[other] }
 
   if edit @branches[place] is some(branch) { branch.is_tied = is_tied }
 }
 
 pub fn Tree.set_starved(edit self, place: Place, has_starved: Bool) {
   claim every other in 0..place_count { @wood(other) == old @wood(other) }
+  claim @branches[place] == (old @branches[place]).map(branch => Branch { ..branch, has_starved })
+  claim every other in 0..place_count { other == place or @branches[other] == old @branches[other] }
 
   if edit @branches[place] is some(branch) { branch.has_starved = has_starved }
 }
