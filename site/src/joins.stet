@@ -45,9 +45,18 @@ pub fn takes(stock: Variety, bridge: Variety?, twig: Variety) -> Bool {
   }
 }
 
+spec fn percent_kept(below: Variety, above: Variety) -> Int {
+  if not are_compatible(below, above) { return 0 }
+  if below.family != above.family { 80 } else if below != above { 90 } else { 100 }
+}
+
 // How much of its pull a twig keeps through its one join, or its two.
 pub fn quality(stock: Variety, bridge: Variety?, twig: Variety) -> Percent {
   claim (result > 0) == takes(stock, bridge, twig)
+  claim result == match bridge {
+    none => percent_kept(stock, twig)
+    some(piece) => percent_kept(stock, piece) * percent_kept(piece, twig) / 100
+  }
 
   match bridge {
     none => join(stock, twig).quality

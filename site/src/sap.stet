@@ -14,6 +14,13 @@ pub fn Pull.strength(self) -> Size { @vigor * @height * @quality }
 pub fn pull_of(tree: Tree, place: Place) -> Pull? {
   // No living branch is ever shut out of its fork.
   claim (result is some(pull) and pull.strength() > 0) == (place != trunk and tree.has(place))
+  claim if result is some(pull) and tree.branches[place] is some(branch) {
+    pull.vigor == branch.wood.vigor + tree.count_carried(place)
+      and pull.height
+        == (if branch.is_tied { (frame.height(place) + 1) / 2 } else { frame.height(place) })
+      and tree.wood(below(place)) is some(stock)
+      and pull.quality == joins.quality(stock, branch.bridge, branch.wood)
+  }
 
   branch = try tree.branches[place]
   stock = try tree.stock(place)
@@ -74,7 +81,10 @@ pub fn Flow.leaving(self, place: Place) -> Size {
   if place >= fork_count { 0 } else { @units[first_above(place)..end_above(place)].sum() }
 }
 
-spec fn strength_at(tree: Tree, place: Place) -> Int { pull_of(tree, place)?.strength() else 0 }
+spec fn strength_at(tree: Tree, place: Place) -> Int {
+  pull = pull_of(tree, place) else return 0
+  pull.vigor * pull.height * pull.quality
+}
 
 // The strength of all the branches at a fork, of which only the trunk's has three.
 spec fn whole_at(tree: Tree, fork: Fork) -> Int {

@@ -4,6 +4,8 @@ import ./frame { Place, below, carries, fork_count, place_count, trunk }
 import ./joins { are_compatible }
 import ./varieties { Variety }
 
+part proofs/tree
+
 pub data Branch {
   wood: Variety,
   bridge: Variety? = none,
@@ -58,13 +60,26 @@ pub fn Tree.is_tip(self, place: Place) -> Bool { @has(place) and not @is_fork(pl
 
 // How many branches grow from this one, directly or by way of others.
 pub fn Tree.count_carried(self, place: Place) -> Size {
+  claim result == @carried_before(place, place_count)
+
   if place >= fork_count { return 0 }
   var count: Size = 0
   for above in frame.first_above(place)..frame.end_above(place) {
+    invariant count
+      == range_list(frame.first_above(place), above).sum(limb => @limb_before(limb, place_count))
+
     if @has(above) { count += 1 + @count_carried(above) }
   }
 
+  proof counts_limb_by_limb(self, place, place_count)
   count
+}
+
+// How many of the branches in the places before `end` are carried by `base`.
+spec fn Tree.carried_before(self, base: Place, end: Int) -> Int {
+  require 0 <= end <= place_count
+
+  range_list(0, end).count(place => carries(base, place) and @has(place))
 }
 
 pub fn Tree.grows(self, variety: Variety) -> Bool {
