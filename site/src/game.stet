@@ -54,13 +54,43 @@ pub fn Game.basket(self) -> List<Variety> {
 // What has had a summer on the tree gives as many cuttings as are wanted.
 pub fn Game.cuttings(self) -> List<Variety> { twelve.filter(variety => @untended.grows(variety)) }
 
-pub fn Game.twigs(self) -> List<Variety> { @basket() + @cuttings() }
+spec fn Game.has_twig(self, twig: Variety) -> Bool {
+  is_used = any day in @days { day.job is :graft(_, grafted, _) and grafted == twig }
+  (twig != :plain and @untended.grows(twig)) or (@gifts().has(twig) and not is_used)
+}
+
+spec fn Game.has_bridge(self, piece: Variety) -> Bool {
+  piece == :plain or @untended.grows(piece) or @gifts().has(piece)
+}
+
+pub fn Game.twigs(self) -> List<Variety> {
+  claim every twig: Variety { result.has(twig) == @has_twig(twig) }
+
+  @basket() + @cuttings()
+}
 
 // A bridge is so short that an offcut will do, and so it uses up no twig.
-pub fn Game.bridges(self) -> List<Variety> { [Variety.plain] + @gifts() + @cuttings() }
+pub fn Game.bridges(self) -> List<Variety> {
+  claim every piece: Variety { result.has(piece) == @has_bridge(piece) }
+
+  [Variety.plain] + @gifts() + @cuttings()
+}
+
+// A job needs a fine day, a tree that allows it, and any wood that it names.
+spec fn Game.allows(self, job: Job) -> Bool {
+  has_wood = match job {
+    :graft(_, twig, none) => @has_twig(twig)
+    :graft(_, twig, some(piece)) => @has_twig(twig) and @has_bridge(piece)
+    else => true
+  }
+
+  @is_winter and @days.size < days_per_winter and has_wood and job.is_allowed_on(@tree())
+}
 
 // The tree as a job would leave it, or none if the job can't be done now.
 pub fn Game.try_out(self, job: Job) -> Tree? {
+  claim result == if @allows(job) { job.done_to(@tree()) } else { none }
+
   if @days_left() == 0 { return none }
   if job is :graft(_, twig, bridge) {
     if not @twigs().has(twig) { return none }
@@ -72,6 +102,14 @@ pub fn Game.try_out(self, job: Job) -> Tree? {
 
 pub fn Game.work(edit self, job: Job) -> Bool {
   claim if result { @days.size == old @days.size + 1 } else { identical(self, old self) }
+  claim result == (old self).allows(job)
+
+  // The job does what its preview showed, and adds its day to the diary and nothing else.
+  claim if result {
+    (old self).try_out(job) == @tree()
+      and identical(self, Game { ..old self, days: @days })
+      and @days == old @days + [Day { job, tree: @tree() }]
+  }
 
   tree = @try_out(job) else return false
   @days.push(Day { job, tree })
@@ -79,7 +117,22 @@ pub fn Game.work(edit self, job: Job) -> Bool {
 }
 
 // Takes back the winter's latest job.
-pub fn Game.undo(edit self) { _ = @days.pop() }
+pub fn Game.undo(edit self) {
+  claim @days == (old @days)[..max(old @days.size - 1, 0)]
+  claim @garden == old @garden and @untended == old @untended
+  claim @album == old @album and @is_winter == old @is_winter
+
+  _ = @days.pop()
+}
+
+// This is only here to be proved: Undo gives back the day, the twig and whatever was cut off.
+pub fn undo_restores(game: Game, job: Job) -> Bool {
+  claim result
+
+  var changed = game
+  if changed.work(job) { changed.undo() }
+  changed == game
+}
 
 // Passes from winter to autumn.
 pub fn Game.ripen(edit self) {
@@ -92,6 +145,20 @@ pub fn Game.ripen(edit self) {
     identical(self, old self)
   }
 
+  // It has this year's sap, and so it's the very harvest that was forecast.
+  claim if old @is_winter {
+    @album.last() is some(picked)
+      and picked.from_roots == @garden.root_sap(old @year())
+      and picked.summer() == (old self).forecast(old @tree())
+  }
+
+  // The next winter finds the tree as that summer leaves it, with none of its days used.
+  claim if old @is_winter {
+    @tree() == growth.after((old self).forecast(old @tree())) and @days.is_empty()
+  }
+
+  claim not @is_winter and @year() == old @year() and @garden == old @garden
+
   if not @is_winter { return }
   autumn = Autumn { tree: @tree(), from_roots: u16(@garden.root_sap(@year())) }
   @untended = growth.after(autumn.summer())
@@ -101,6 +168,10 @@ pub fn Game.ripen(edit self) {
 }
 
 pub fn Game.begin_winter(edit self) {
+  claim @is_winter == (old @is_winter or not old @is_over())
+  claim @garden == old @garden and @untended == old @untended
+  claim @days == old @days and @album == old @album
+
   if not @is_over() { @is_winter = true }
 }
 
@@ -112,6 +183,12 @@ pub fn tasted_in(album: [Autumn]) -> List<Variety> {
 
 pub fn Game.tasted(self) -> List<Variety> { tasted_in(@album) }
 
-pub fn Game.is_won(self) -> Bool { @album.last()?.summer().ripe().size == twelve.size }
+pub fn Game.is_won(self) -> Bool {
+  claim result
+    == (@album.last() is some(autumn)
+      and every variety in twelve { autumn.summer().bears(variety) })
+
+  @album.last()?.summer().ripe().size == twelve.size
+}
 
 pub fn Game.is_over(self) -> Bool { @album.size == last_year or @is_won() }

@@ -47,7 +47,11 @@ pub fn Garden.weather(self, year: Year) -> Weather {
 }
 
 // The roots spread, and give more sap each year.
-pub fn Garden.root_sap(self, year: Year) -> Size { 68 + 12 * year + @weather(year).extra_sap }
+pub fn Garden.root_sap(self, year: Year) -> Size {
+  claim (result - (80 + 12 * (year - 1))).abs() <= 8
+
+  68 + 12 * year + @weather(year).extra_sap
+}
 
 // A pippin and a russet come first, since the others need them as bridges. After that, each winter
 // brings one twig that needs a bridge.
