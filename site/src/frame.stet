@@ -45,6 +45,14 @@ pub proof fn carries_by_steps(base: Place, place: Place) {
     == (place != trunk and (base == below(place) or carries(base, below(place))))
 }
 
+// Says that the places from `first` to `last` are all those at their depth that are on `base`.
+pub spec fn is_run(base: Place, first: Place, last: Place) -> Bool {
+  depth(first) == depth(last) and every place in 0..place_count {
+    (first <= place <= last)
+      == (depth(place) == depth(first) and (place == base or carries(base, place)))
+  }
+}
+
 // Where each branch ends, as its distance to the right of the trunk and its distance above the
 // ground. The rules and the drawing both read this, so a branch that looks higher pulls harder.
 const ends: List<(Int, Int)> = [

@@ -4,8 +4,6 @@ import ./frame { Place, below, carries, fork_count, place_count, trunk }
 import ./joins { are_compatible }
 import ./varieties { Variety }
 
-part proofs/tree
-
 pub data Branch {
   wood: Variety,
   bridge: Variety? = none,
@@ -62,16 +60,18 @@ pub fn Tree.is_tip(self, place: Place) -> Bool { @has(place) and not @is_fork(pl
 pub fn Tree.count_carried(self, place: Place) -> Size {
   claim result == @carried_before(place, place_count)
 
-  if place >= fork_count { return 0 }
-  var count: Size = 0
-  for above in frame.first_above(place)..frame.end_above(place) {
-    invariant count
-      == range_list(frame.first_above(place), above).sum(limb => @limb_before(limb, place_count))
+  // What a branch carries is one run of places at each depth.
+  var count: Size = 0, first = place, last = place
+  while last < fork_count {
+    invariant first <= last and count == @carried_before(place, last + 1)
+    invariant frame.is_run(place, first, last)
 
-    if @has(above) { count += 1 + @count_carried(above) }
+    spec counted = last + 1
+    (first, last) = (frame.first_above(first), frame.end_above(last) - 1)
+    proof counts_a_run(self, place, counted, first, last + 1)
+    count += @branches[first..=last].count(branch => branch is not none)
   }
 
-  proof counts_limb_by_limb(self, place, place_count)
   count
 }
 
@@ -80,6 +80,18 @@ spec fn Tree.carried_before(self, base: Place, end: Int) -> Int {
   require 0 <= end <= place_count
 
   range_list(0, end).count(place => carries(base, place) and @has(place))
+}
+
+proof fn counts_a_run(tree: Tree, base: Place, counted: Int, first: Int, end: Int) {
+  require 0 <= counted <= first <= end <= place_count
+  require every place in counted..end { carries(base, place) == (place >= first) }
+  claim tree.carried_before(base, end)
+    == tree.carried_before(base, counted)
+      + tree.branches[first..end].count(branch => branch is not none)
+
+  if end > counted {
+    counts_a_run(tree, base, counted, min(first, end - 1), end - 1)
+  }
 }
 
 pub fn Tree.grows(self, variety: Variety) -> Bool {
