@@ -4,6 +4,7 @@ import ./garden { Garden, Year, last_year }
 import ./growth
 import ./harvest { Summer }
 import ./jobs { Job }
+import ./referee
 import ./tree { Tree }
 import ./varieties { Variety, twelve }
 
@@ -15,8 +16,13 @@ pub data Day { job: Job, tree: Tree }
 // A page of the album. The harvest is worked out again from this whenever it's shown.
 pub data Autumn { tree: Tree, from_roots: u16 }
 
-pub fn Autumn.summer(self) -> Summer { harvest.summer(@tree, @from_roots) }
+pub fn Autumn.summer(self) -> Summer {
+  claim never panics
 
+  harvest.summer(@tree, @from_roots)
+}
+
+// A saved game that breaks one of these claims isn't loaded.
 pub type Game {
   pub readonly garden: Garden,
   pub readonly untended: Tree,  // The tree as this winter found it.
@@ -26,6 +32,18 @@ pub type Game {
 }
   claim @days.size <= days_per_winter
   claim if @is_winter { @album.size < last_year } else { 1 <= @album.size <= last_year }
+  claim @is_winter or @days.is_empty()
+  claim every i in 0..@album.size {
+    referee.foul_in(@garden, i + 1, @album.get(i - 1), @album[i]) is none
+  }
+  // No winter follows a win.
+  claim every i in 1..@album.size { not referee.is_win(@album[i - 1]) }
+  claim if @is_winter and @album.last() is some(autumn) { not referee.is_win(autumn) }
+  // The tree is the one that last summer left, and each of this winter's jobs could be done to it.
+  claim @untended == referee.tree_after(@garden, @album.last())
+  claim every i in 0..@days.size {
+    referee.start(@garden, @album.size + 1, @untended).is_fair_day(@days[..i], @days[i])
+  }
 
 pub Game is Json
 
@@ -54,37 +72,27 @@ pub fn Game.basket(self) -> List<Variety> {
 // What has had a summer on the tree gives as many cuttings as are wanted.
 pub fn Game.cuttings(self) -> List<Variety> { twelve.filter(variety => @untended.grows(variety)) }
 
-spec fn Game.has_twig(self, twig: Variety) -> Bool {
-  is_used = any day in @days { day.job is :graft(_, grafted, _) and grafted == twig }
-  (twig != :plain and @untended.grows(twig)) or (@gifts().has(twig) and not is_used)
-}
-
-spec fn Game.has_bridge(self, piece: Variety) -> Bool {
-  piece == :plain or @untended.grows(piece) or @gifts().has(piece)
-}
+spec fn Game.start(self) -> referee.Start { referee.start(@garden, @year(), @untended) }
 
 pub fn Game.twigs(self) -> List<Variety> {
-  claim every twig: Variety { result.has(twig) == @has_twig(twig) }
+  claim every twig: Variety { result.has(twig) == @start().has_twig(@days, twig) }
 
   @basket() + @cuttings()
 }
 
 // A bridge is so short that an offcut will do, and so it uses up no twig.
 pub fn Game.bridges(self) -> List<Variety> {
-  claim every piece: Variety { result.has(piece) == @has_bridge(piece) }
+  claim every piece: Variety { result.has(piece) == @start().has_wood(piece) }
 
   [Variety.plain] + @gifts() + @cuttings()
 }
 
 // A job needs a fine day, a tree that allows it, and any wood that it names.
 spec fn Game.allows(self, job: Job) -> Bool {
-  has_wood = match job {
-    :graft(_, twig, none) => @has_twig(twig)
-    :graft(_, twig, some(piece)) => @has_twig(twig) and @has_bridge(piece)
-    else => true
-  }
-
-  @is_winter and @days.size < days_per_winter and has_wood and job.is_allowed_on(@tree())
+  @is_winter
+    and @days.size < days_per_winter
+    and @start().has_wood_for(@days, job)
+    and job.is_allowed_on(@tree())
 }
 
 // The tree as a job would leave it, or none if the job can't be done now.
@@ -161,6 +169,8 @@ pub fn Game.ripen(edit self) {
 
   if not @is_winter { return }
   autumn = Autumn { tree: @tree(), from_roots: u16(@garden.root_sap(@year())) }
+  proof referee.fair_days_could_leave(@start(), @days)
+  prove referee.foul_in(@garden, @album.size + 1, @album.last(), autumn) is none
   @untended = growth.after(autumn.summer())
   @days = []
   @album.push(autumn)

@@ -25,10 +25,21 @@ fn Garden.dice(self, use: Use) -> random.Rng { random.stream(@seed, Int(use)) }
 
 // Three limbs and six boughs, of which four have forked again.
 pub fn Garden.first_tree(self) -> Tree {
+  claim never panics
+
   var tree = Tree(), dice = @dice(:shape)
-  for place in 1..=9 { tree.sprout(place) }
-  for bough in dice.sample([4, 5, 6, 7, 8, 9], 4) {
-    for place in frame.first_above(bough)..frame.end_above(bough) { tree.sprout(place) }
+  for place in 1..10 {
+    invariant every other in 0..frame.place_count { tree.has(other) == (other < place) }
+
+    tree.sprout(place)
+  }
+
+  forked = dice.sample([4, 5, 6, 7, 8, 9], 4)
+  for place in 10..frame.fork_count {
+    invariant every other in 0..10 { tree.has(other) }
+    invariant every other in place..frame.place_count { not tree.has(other) }
+
+    if forked.has(frame.below(place)) { tree.sprout(place) }
   }
 
   tree
@@ -79,6 +90,7 @@ fn Garden.arrivals(self) -> List<List<Variety>> {
 
 // The twigs that the neighbors bring. One that was left unused, or lost, is brought again.
 pub fn Garden.gifts(self, year: Year, tree: Tree) -> List<Variety> {
+  claim never panics
   claim result.size <= most_gifts
   claim every gift in result { not tree.grows(gift) }
 

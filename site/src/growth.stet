@@ -48,6 +48,7 @@ pub spec fn grown(summer: Summer, place: Place) -> Branch? {
 
 // The tree as the next winter finds it.
 pub fn after(summer: Summer) -> Tree {
+  claim never panics
   claim every place in 0..place_count { result.branches[place] == grown(summer, place) }
 
   // A tip that bore an apple is never lost, and nor is a branch that carries others.

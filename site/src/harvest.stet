@@ -27,6 +27,8 @@ pub type Summer { pub readonly tree: Tree, pub readonly flow: Flow, pub readonly
   claim every crop in @crops {
     @tree.is_tip(crop.place) and crop.sap == @flow.units[crop.place]
   }
+  // The tips together never drink more than the trunk gets.
+  claim @crops.sum(crop => crop.sap) <= @flow.units[frame.trunk]
   // No tip is missed, and none is picked twice.
   claim every place in 0..place_count {
     @crops.count(crop => crop.place == place) == if @tree.is_tip(place) { 1 } else { 0 }
@@ -92,6 +94,7 @@ pub spec fn Summer.bears(self, variety: Variety) -> Bool {
 }
 
 pub fn Summer.apples(self, variety: Variety) -> Int {
+  claim never panics
   claim result == borne(@tree, @flow, variety, place_count)
 
   // Nobody is handed an apple of a variety that isn't on the tree.
@@ -99,6 +102,13 @@ pub fn Summer.apples(self, variety: Variety) -> Int {
 
   // Nor does anyone go without, once a tip of that wood has the sap for an apple.
   claim (result > 0) == @bears(variety)
+
+  prove every at in 0..=@crops.size {
+    0
+      <= picked(@crops[..at], variety)
+      <= @crops[..at].sum(crop => crop.sap)
+      <= @crops.sum(crop => crop.sap)
+  }
 
   @crops.sum(crop => if crop.variety == variety { crop.apples() } else { 0 })
 }

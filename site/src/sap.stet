@@ -63,6 +63,9 @@ fn strengths_above(tree: Tree, fork: Fork) -> List<Size> {
   claim result.sum() == whole_at(tree, fork)
   claim every i, strength in result { (strength > 0) == tree.has(first_above(fork) + i) }
 
+  // That's the most vigor, height and join there can be, so a year's sap can't overflow.
+  claim every strength in result { strength <= (9 + place_count) * 12 * 100 }
+
   first = first_above(fork)
   List.filled_by(end_above(fork) - first, i => pull_of(tree, first + i)?.strength() else 0)
 }
@@ -113,6 +116,7 @@ pub fn flow(tree: Tree, from_roots: Size) -> Flow {
       and units[trunk] == from_roots
     invariant every place in 1..units.size { has_its_share(tree, units, place) }
     invariant every place in 0..units.size { tree.has(place) or units[place] == 0 }
+    invariant every share in units { share <= from_roots }
     invariant every done in 0..fork {
       units[first_above(done)..end_above(done)].sum() <= units[done]
     }
