@@ -9,10 +9,25 @@ import ./almanac { Almanac }
 import ./autumn { Autumn, Growing }
 import ./bench
 import ./ending
+import ./game { Game }
 import ./play
 import ./scene { Scene }
 import ./shelf { Shelf }
 import ./winter { Winter }
+
+// A tree that has been worked on is never thrown away without a yes.
+claim before play.start_again() {
+  dialog.confirm returned true or Game.is_untouched returned true
+}
+
+// Nothing else writes the saved game, but for the four moves.
+claim never uses Storage.set except [
+  play.work,
+  play.undo,
+  play.ripen,
+  play.begin_winter,
+  play.start_again,
+]
 
 table Part | title: Str {
   backyard | "Backyard"

@@ -47,8 +47,7 @@ pub view LastWord(game: Game) {
 pub action plant_anew() {
   skip if running
 
-  is_untouched = play.current.album.is_empty() and play.current.days.is_empty()
-  if not is_untouched {
+  if not play.current.is_untouched() {
     is_sure = await dialog.confirm(
       "Start again with a new tree?",
       detail: "This tree and its album will be gone.",

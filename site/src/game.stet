@@ -44,10 +44,18 @@ pub type Game {
   claim every i in 0..@days.size {
     referee.start(@garden, @album.size + 1, @untended).is_fair_day(@days[..i], @days[i])
   }
+  // Nothing changes the garden, or a page that's in the album.
+  claim every method { @garden == old @garden and @album.starts_with(old @album) }
 
 pub Game is Json
 
 pub fn Game.new(garden: Garden) -> Game { Game { garden, untended: garden.first_tree() } }
+
+pub fn Game.is_untouched(self) -> Bool {
+  claim result == (self == Game(@garden))
+
+  @album.is_empty() and @days.is_empty()
+}
 
 pub fn Game.year(self) -> Year {
   if @is_winter { @album.size + 1 } else { @album.size }

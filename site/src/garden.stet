@@ -94,6 +94,18 @@ pub fn Garden.gifts(self, year: Year, tree: Tree) -> List<Variety> {
   claim result.size <= most_gifts
   claim every gift in result { not tree.grows(gift) }
 
+  // No twig comes before its year, and one that's due is left out only when the basket is full.
+  spec arrivals = @arrivals()
+  claim every gift in result {
+    any i in 0..min(year, arrivals.size) { arrivals[i].has(gift) }
+  }
+
+  claim every i in 0..min(year, arrivals.size) {
+    every twig in arrivals[i] {
+      tree.grows(twig) or result.has(twig) or result.size == most_gifts
+    }
+  }
+
   var gifts = List<Variety>()
   for index, twigs in @arrivals() {
     if index < year { gifts.extend(twigs.filter(twig => not tree.grows(twig))) }
