@@ -195,7 +195,19 @@ pub fn Game.begin_winter(edit self) {
 
 // Those of the twelve that were picked in any of these autumns.
 pub fn tasted_in(album: [Autumn]) -> List<Variety> {
-  picked = album.flat_map(autumn => autumn.summer().ripe())
+  claim every variety in twelve {
+    result.has(variety) == any autumn in album { autumn.summer().ripe().has(variety) }
+  }
+
+  var picked = List<Variety>()
+  for at, autumn in album {
+    invariant every variety in twelve {
+      picked.has(variety) == any earlier in album[..at] { earlier.summer().ripe().has(variety) }
+    }
+
+    picked.append(autumn.summer().ripe())
+  }
+
   twelve.filter(variety => picked.has(variety))
 }
 

@@ -14,6 +14,15 @@ pub data Report {
 }
 
 pub fn of(autumn: Autumn, earlier: [Autumn]) -> Report {
+  // Each label has its variety's true count, and no variety that bore goes without a label.
+  spec picked = autumn.summer()
+  claim every picking in result.pickings { 0 < picking.apples == picked.apples(picking.variety) }
+  claim every variety in Variety.all {
+    if picked.apples(variety) > 0 {
+      any picking in result.pickings { picking.variety == variety }
+    }
+  }
+
   summer = autumn.summer()
   known = game.tasted_in(earlier)
   pickings = Variety.all.map(variety => Picking {
