@@ -45,3 +45,13 @@ test "a graft that would change nothing isn't offered" {
   expect game.work(:graft(5, :ladybird, none))
   expect ways_to_graft(game, 5, :ladybird) == [:lamplighter]
 }
+
+test "of the bridges that work, the one with the best joins comes first" {
+  var game = advised_game(2, 5)
+  game.begin_winter()
+  expect game.tree().stock(1) == :plain
+
+  // A codlin keeps 90% of 90%, and a pippin or a russet only 80% of 80%.
+  ways = ways_to_graft(game, 1, :thunderhead)
+  expect ways.size == 8 and ways[..2] == [none, :bellringer]
+}

@@ -1,3 +1,5 @@
+import ./frame
+
 fn new_game() -> Game { Game(Garden { seed: 1 }) }
 
 fn pass_year(edit game: Game) {
@@ -88,4 +90,34 @@ test "a saved game with a thirteenth winter isn't loaded" {
   saved = json.encode(game)
   expect json.try_decode<Game>(saved) == game
   expect json.try_decode<Game>(saved.replace(`"is_winter":false`, `"is_winter":true`)) is none
+}
+
+// Most generated jobs are refused, so this picks each from those that can be done.
+test "a game that's really played reads back after every move" (
+  garden: Garden,
+  winters: List<List<u16>>,
+) {
+  var game = Game(garden)
+  for picks in winters[..min(winters.size, 3)] {
+    for pick in picks[..min(picks.size, days_per_winter)] {
+      jobs = possible_jobs(game, 1 + Int(pick) % (frame.place_count - 1))
+      if jobs.is_empty() { continue }
+      expect game.work(jobs[Int(pick) / frame.place_count % jobs.size])
+      expect json.try_decode<Game>(json.encode(game)) == game
+    }
+
+    game.ripen()
+    expect json.try_decode<Game>(json.encode(game)) == game
+    game.begin_winter()
+  }
+}
+
+fn possible_jobs(game: Game, place: frame.Place) -> List<Job> {
+  var jobs: List<Job> = [:tie(place), :untie(place), :prune(place)]
+  for twig in game.twigs() {
+    jobs.push(:graft(place, twig, none))
+    jobs.extend(game.bridges().map(piece => Job.graft(place, twig, piece)))
+  }
+
+  jobs.filter(job => game.try_out(job) is not none)
 }

@@ -43,3 +43,10 @@ test "the roots give twelve more each year, and eight more or less by the weathe
 
   expect garden.root_sap(year) == 80 + 12 * (year - 1) + extra
 }
+
+test "the first summer is mild, and the later ones are dry, mild and wet about equally" {
+  gardens = List.filled_by(100, seed => Garden { seed: u32(seed) })
+  expect gardens.all(garden => garden.weather(1) == :mild)
+  later = gardens.flat_map(garden => List.filled_by(11, i => garden.weather(i + 2)))
+  for weather in Weather.all { expect 320 <= later.count(it => it == weather) <= 415 }
+}
