@@ -1,4 +1,5 @@
 import test_tabs { css, wait }
+import ./helpers
 import ./page_helpers { end_winter, first_winter, graft, grow, open_game }
 
 with test_tabs
@@ -37,4 +38,15 @@ test "a drawing is saved as an SVG file that stands alone" {
   expect file.name == "our-tree-year-1.svg"
   expect file.body.contains(`xmlns="http://www.w3.org/2000/svg"`)
     and file.body.contains(">Ladybird<")
+}
+
+test "a page counts its own year's apples, and only its own first tastes" {
+  tab = open_game(helpers.advised_game(2, 6))
+  tab.click("Album")
+  expect tab.is_visible("13 apples, with all twelve among them.")
+  expect tab.texts(css(".crate .first .name")) == ["Inkwell"]
+  tab.click("Year 5")
+  expect tab.is_visible("15 apples, with 11 of the twelve among them.")
+  expect tab.count(css("#drawing [data-apple]")) == 15
+  expect tab.texts(css(".crate .first .name")) == ["Thunderhead", "Satchel"]
 }

@@ -121,3 +121,33 @@ test "a second, hungrier tip of a variety is no news" {
   tab.click(marker(19))
   expect tab.is_visible("None of the twelve would gain or lose sap at its best-fed tip.")
 }
+
+test "a twig's card gives its numbers, the woods that it knits with, and any need of a bridge" {
+  needs_bridge =
+    "It won't take on plain wood, so a short bridge of a third variety goes in between."
+  tab = open_game(second_winter())
+  tab.click("Pick up Moonglass")
+  expect tab.texts(css(".note-card .traits")) == ["Delicate · vigor 2 · 10 sap for an apple"]
+  expect tab.is_visible("Knits with Pearmain, Glass and Russet wood.")
+    and tab.is_visible(needs_bridge)
+  tab.click("Close")
+  tab.click("Pick up Thunderhead")
+  expect tab.texts(css(".note-card .traits")) == ["Vigorous · vigor 9 · 5 sap for an apple"]
+  expect tab.is_visible("Knits with Codlin, Pippin and Russet wood.")
+    and not tab.is_visible(needs_bridge)
+}
+
+test "a plan gives the gravest news first, and a gain with its sign" {
+  var game = first_winter()
+  expect game.work(:graft(5, :satchel, none)) and game.work(:graft(4, :ladybird, none))
+  tab = open_game(game)
+
+  // The limb has 18 units, of which Satchel gets 14. Alone, it would have all of the limb's 16.
+  tab.click(marker(4))
+  tab.click("Prune")
+  expect tab.is_visible("Sap at the best-fed tips: Satchel\u{a0}+2.")
+  tab.click("Never mind")
+  tab.click("Pick up Lamplighter")
+  tab.click(marker(4))
+  expect tab.texts(css(".effects li b")) == ["Ladybird", "Lamplighter"]
+}

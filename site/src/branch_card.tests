@@ -85,3 +85,13 @@ test "every card agrees with the numbers on the tree" {
       }
   }
 }
+
+test "a card's sums count a tie and a bridge" {
+  var game = first_winter()
+  expect game.work(:graft(5, :ladybird, :lamplighter)) and game.work(:tie(5))
+  tab = open_game(game)
+  tab.click(marker(5))
+  expect tab.texts(css(".shares small"))
+    == ["vigor 8 × height 5 × join 100%", "vigor 3 × height 5 × join 72%"]
+  expect tab.texts(css(".shares b")) == ["16", "4"]
+}

@@ -47,6 +47,22 @@ test "a neglected tree ends after twelve years with no ribbon" {
   expect tab.texts(css(".notebook h2")) == ["Winter, year 1 of 12"]
 }
 
+test "the last word counts the years of a win, or else all that was ever tasted" {
+  expect open_game(advised_game(2, 6)).has_text(css(".last-word"), "It took you 6 years.")
+
+  var felled = advised_game(2, 2)
+  felled.begin_winter()
+  for limb in 1..=3 { expect felled.work(:prune(limb)) }
+  while not felled.is_over() {
+    felled.begin_winter()
+    felled.ripen()
+  }
+
+  tab = open_game(felled)
+  expect tab.has_text(css(".last-word"), "You tasted 4 of the twelve.")
+  expect tab.is_visible("0 of 12 bore this year")
+}
+
 test "starting again asks first, and declining keeps the tree" {
   tab = open_game(first_winter())
   tend(tab, 4, "Prune")
@@ -63,6 +79,16 @@ test "a saved game that breaks the rules isn't played" {
   saved = json.encode(advised_game(2, 2))
   tab = open_blank_tab()
   tab.store(:local, "game", saved.replace(`"wood":"plain"`, `"wood":"moonglass"`))
+  tab.visit("/")
+  expect tab.is_visible("The saved tree couldn't be read, so here's a new one.")
+  expect tab.texts(css(".notebook h2")) == ["Winter, year 1 of 12"]
+}
+
+test "a saved game whose first autumn has 65535 sap isn't played" {
+  saved = json.encode(advised_game(1, 1))
+  expect saved.contains(`"from_roots":80`)
+  tab = open_blank_tab()
+  tab.store(:local, "game", saved.replace(`"from_roots":80`, `"from_roots":65535`))
   tab.visit("/")
   expect tab.is_visible("The saved tree couldn't be read, so here's a new one.")
   expect tab.texts(css(".notebook h2")) == ["Winter, year 1 of 12"]

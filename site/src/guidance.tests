@@ -1,5 +1,5 @@
 import test_tabs { css, open_tab, wait }
-import ./page_helpers { first_winter, graft, grow, open_game, tend }
+import ./page_helpers { first_winter, graft, grow, marker, open_game, tend }
 
 with test_tabs
 
@@ -44,6 +44,14 @@ test "a tip that's about to wither is pointed out" {
   tab.click("On to winter")
   tab.click("Grow until autumn")
   expect tab.has_text(css("dialog"), "A starving tip of Ladybird will wither.")
+}
+
+test "a tip's first starving summer isn't said to wither it" {
+  tab = open_game(first_winter())
+  graft(tab, "Ladybird", 10)
+  expect tab.attribute(marker(10), "aria-label") == "Ladybird tip A11: 1 sap, starving"
+  tab.click("Grow until autumn")
+  expect tab.is_visible("You haven't grafted Lamplighter and Satchel.")
 }
 
 test "a double click doesn't skip a winter" {

@@ -1,5 +1,6 @@
 import test_tabs { css, open_tab }
-import ./page_helpers { first_winter, marker, open_game, tend }
+import ./helpers
+import ./page_helpers { first_winter, graft, marker, open_game, tend }
 
 with test_tabs
 
@@ -46,4 +47,43 @@ test "a plan is dropped when another tab cuts off its branch" {
   tend(other, 4, "Prune")
   expect not tab.is_visible("Do it (1 day)")
   expect tab.texts(css(".diary li")) == ["Prune A1"]
+}
+
+test "the heading has this year's weather and sap, and a spent sun for each job" {
+  var game = helpers.advised_game(2, 3)
+  game.begin_winter()
+  tab = open_game(game)
+  expect tab.is_visible("A wet summer is coming, with 124 sap.") and tab.texts(marker(0)) == ["124"]
+  expect tab.count(css(".days .spent")) == 0
+  tend(tab, 1, "Prune")
+  expect tab.count(css(".days .spent")) == 1
+}
+
+test "the markers and the shelf tell a bearing tip from a hungry and a starving one" {
+  var game = first_winter()
+  expect game.work(:graft(15, :ladybird, none)) and game.work(:graft(10, :lamplighter, none))
+  expect game.work(:graft(11, :satchel, none))
+  tab = open_game(game)
+
+  // A1 divides 8 units by 5 × 3 and 7 × 7, and B1 divides 17 by 6 × 8 × 100 and 3 × 9 × 80.
+  expect [10, 11, 15].map(place => tab.texts(marker(place))) == [["1/6"], ["6/5"], ["5/7"]]
+  for (place, variety, health) in [
+    (10, "lamplighter", "starving"), (11, "satchel", "fruiting"), (15, "ladybird", "hungry"),
+  ] {
+    expect tab.attribute(css(".marker[data-place='{place}'] .gauge"), "data-health") == health
+    expect tab.attribute(css(".shelf [data-variety={variety}] .fed"), "data-health") == health
+  }
+}
+
+test "a twig is put down when another tab grafts it, and a card closes when its branch goes" {
+  tab = open_game(first_winter())
+  other = open_tab("/")
+  tab.click("Pick up Satchel")
+  graft(other, "Satchel", 5)
+  expect tab.count(css(".note-card")) == 0
+
+  tab.click(marker(10))
+  expect tab.count(css(".note-card")) == 1
+  tend(other, 4, "Prune")
+  expect tab.count(css(".note-card")) == 0
 }
