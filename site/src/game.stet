@@ -186,7 +186,7 @@ pub fn Game.ripen(edit self) {
 }
 
 pub fn Game.begin_winter(edit self) {
-  claim @is_winter == (old @is_winter or not old @is_over())
+  claim @is_winter == (old @is_winter or (@album.size < last_year and not old @is_won()))
   claim @garden == old @garden and @untended == old @untended
   claim @days == old @days and @album == old @album
 
