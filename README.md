@@ -33,26 +33,68 @@ them. `stet prove` proves them for all inputs, for calls that return.
 
 | Rule | What's proved | Where |
 |-|-|-|
-| A branch bears the variety of its own wood. | Every tip is picked once, as its own variety. A job changes the wood of no branch but the one that it names and those on it. Growing changes no wood's variety, and a new shoot is the wood that it grew from. | harvest, jobs, growth |
-| A graft takes only if the two pieces that touch are compatible. | In every tree, each piece is compatible with the one below it, bridges included. Compatible means the same family or the next one round the ring. The tree refuses a twig only at the trunk, on thin air, or where that fails. | tree, joins |
-| The whole units of sap leaving a fork never exceed those arriving. | That, at every fork. Each branch gets exactly its part by its pull, rounded down, and the tips together never drink more than the roots gave. | sap, harvest |
+| A branch bears the variety of its own wood. | Every tip is picked once, as its own variety, and bears one apple for each whole apple's worth of its own sap. Each variety that bore gets a label with that count. No job puts wood on the tree but the twig that it names, so a tied branch keeps its own. Growing changes no wood's variety, and a new shoot is the wood that it grew from. | harvest, report, jobs, growth |
+| A graft takes only if the two pieces that touch are compatible. | In every tree, each piece is compatible with the one below it, bridges included. Compatible means the same family or the next one round the ring. A graft on any branch but the trunk, or on a bud, is accepted if its pieces are compatible, unless it would change nothing. It sets just the twig and the bridge that were named. | tree, joins, jobs |
+| The whole units of sap leaving a fork never exceed those arriving. | That, at every fork. Each branch gets exactly its part by its pull, rounded down, and the tips together never drink more than the roots gave. A pull is vigor × height × join, as the almanac describes them, and a tie halves the height, rounding up. | sap, harvest |
 
-It's also proved that a winter has at most four jobs, and that picking a harvest adds the tree as you
-left it to the album and leaves the earlier pages alone.
+These are proved too:
 
-These are only tested:
+- **Jobs.** A winter has at most four. One is accepted just when there's a day left, you have the
+  wood for it, and the tree allows it. It leaves the tree that its preview had, and changes no branch
+  but the one that it names and those on it. A refused job costs nothing, and Undo gives back the
+  game exactly as it was.
+- **Wood.** A neighbor's twig can be grafted once in a winter, and a cutting any number of times.
+  Either serves as a bridge, even once it's grafted. A twig isn't brought before its year or while
+  it's on the tree, and otherwise is left out only when three others fill the basket.
+- **The harvest** is the forecast for the tree as you left it, with that year's sap. It goes in the
+  album, and no move changes an earlier page. An apple counts as tasted just when some page bore it.
+- **The next winter** finds the tree as that summer leaves it. A tip withers just when it starves
+  for the second summer running, and a branch sprouts just as "What was decided" says below. A tip
+  that bore is never lost to a summer.
+- **The end.** The game is won just when all twelve bear in one autumn. Another winter can begin
+  unless it's won or that was the twelfth.
+- **Starting again.** No handler starts a new tree without a yes, unless the game was found to be
+  untouched, and only the four moves and starting again write the saved game. This rests on Stet's
+  model of a page, which is experimental.
 
-- What a branch's pull is (vigor × height × join), how sap adds up to apples, and when a branch
-  sprouts or withers.
-- Which twigs and bridges you have, the weather, the advice and the ribbons.
-- That a saved game reads back, and that one which breaks a rule is refused.
-- All that the page shows and does.
+### Checked when a saved game is read
+
+A saved game is refused unless all of this holds. It's proved that every move keeps it, so a game
+that was really played passes, and that the check can't panic.
+
+- Every tree in it is joined as the second rule says.
+- It has at most twelve autumns, each with its own year's sap, and nothing comes after a win.
+- The winter's tree is the one that the last summer left, or the garden's first.
+- Each of this winter's jobs was allowed, with the wood that you had, and left the tree that's saved
+  with it.
+- An autumn's tree has at most four branches that are new or altered since its winter began, and no
+  branch of a variety that you didn't have.
+
+An earlier winter's jobs aren't saved, so they can't be played again. A page of the album that was
+edited by hand within those limits is loaded, as with a fifth pruning or a bridge that you lacked.
+
+The check works out each year's sap and growth again. So retuning them would refuse games that
+people have saved, and `stet check` stops such a change until it's accepted.
+
+### Only tested
+
+- The numbers that the rules start from: each variety's family, vigor and thirst, each place's
+  height, and the roots' sap and the weather. A slow model of the sap has its own heights and joins,
+  and is compared on generated trees, with bridges and ties.
+- The first tree, the year in which each twig is due, the order of the basket, and the wishes.
+- The advice, the places that are offered for a twig, the autumn's news and the ribbons.
+- That a saved game reads back as it was written, including one from an earlier version.
+- All that the page shows, and the rest of what it does. The proofs stop at the values that it's
+  drawn from. One test sets each branch's card beside the numbers on the tree.
 - That the game can be won. Following the advice wins at least nine of twelve sample gardens, but
   nothing says that every garden can be.
 
 ## What was decided where the brief is silent
 
-- Only tips bear. A branch that has forked passes its sap on.
+- Only tips bear. A branch that has forked passes its sap on, but for any units that can't be shared
+  evenly.
+- A branch that isn't tied fills the empty places above it with shoots if it has the sap for two
+  apples, and its sap times its wood's vigor comes to 60. The trunk never withers.
 - "The quality of the joins below" is the join at the foot of each branch, which scales its pull. So
   a poor join low down leaves less for every fork above it.
 - A graft that wouldn't take is refused with the reason, and costs neither the twig nor the day.
@@ -64,8 +106,9 @@ These are only tested:
 ## The code
 
 It's all in site/src. The rules have no vars or views: `varieties`, `joins`, `frame`, `tree`, `sap`,
-`harvest`, `growth`, `jobs`, `garden` and `game`, each of which builds on those before it. `play`
-keeps the game and `bench` what you have in hand. `picture` draws the tree, and `app` is the page.
+`harvest`, `growth`, `jobs`, `garden` and `game`, each of which builds on those before it. `referee`
+says what could have happened in a game, for `game`'s claims. `play` keeps the game and `bench` what
+you have in hand. `picture` draws the tree, and `app` is the page.
 
 The page uses Stet's look, icons, tabs, dialog, toasts, tooltips and extra/zoomable. It leaves three
 parts that might have fitted:
