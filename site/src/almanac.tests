@@ -28,3 +28,25 @@ test "a taste is told only once the apple is picked, and the pickings add up" {
   expect tab.texts(css(".pomona .taste")) == ["Two bites of wild strawberry, and it's gone."]
   expect tab.texts(css(".pomona [data-variety=ladybird] small")) == ["2 apples picked"]
 }
+
+test "each of the twelve has its family, its vigor and its thirst" {
+  tab = open_game(first_winter())
+  tab.click("Almanac")
+  for (name, family, traits) in [
+    ("bellringer", "Codlin", "Vigorous · vigor 8 · 5"),
+    ("thunderhead", "Codlin", "Vigorous · vigor 9 · 5"),
+    ("harlequin", "Pippin", "Vigorous · vigor 7 · 5"),
+    ("lamplighter", "Pippin", "Steady · vigor 5 · 6"),
+    ("ladybird", "Pippin", "Delicate · vigor 3 · 7"),
+    ("satchel", "Russet", "Vigorous · vigor 7 · 5"),
+    ("foxcoat", "Russet", "Steady · vigor 5 · 6"),
+    ("dormouse", "Russet", "Delicate · vigor 2 · 7"),
+    ("inkwell", "Pearmain", "Delicate · vigor 3 · 8"),
+    ("rosewater", "Pearmain", "Delicate · vigor 3 · 9"),
+    ("hoarfrost", "Glass", "Delicate · vigor 3 · 9"),
+    ("moonglass", "Glass", "Delicate · vigor 2 · 10"),
+  ] {
+    expect tab.texts(css(".pomona [data-variety={name}] .family")) == [family]
+    expect tab.texts(css(".pomona [data-variety={name}] .traits")) == ["{traits} sap for an apple"]
+  }
+}
