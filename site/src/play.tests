@@ -1,5 +1,5 @@
 import json
-import test_tabs { css, open_tab, wait }
+import test_tabs { BrowserTab, css, open_tab, wait }
 import ./helpers { advised_game }
 import ./page_helpers { first_winter, open_game, tend }
 
@@ -34,4 +34,84 @@ test "a tab that slept through one winter doesn't end the next" {
   tab.click("Grow until autumn")
   wait(3s)
   expect tab.texts(css(".notebook h2")) == ["Winter, year 2 of 12"]
+}
+
+// Each way in which the page saves a game.
+table Move         | last_click: Str     | asks: Bool {
+  job              | "Do it (1 day)"     | false
+  undo             | "Undo"              | false
+  grow             | "Grow until autumn" | false
+  grow_when_asked  | "Grow anyway"       | true
+  begin_winter     | "On to winter"      | false
+  plant            | "New tree"          | false
+  plant_when_asked | "Start again"       | true
+}
+
+fn Move.game(self) -> Game {
+  var game = first_winter()
+  match self {
+    :job | :grow_when_asked | :plant => {}
+    :undo | :grow => for place in [10, 11, 14, 15] { expect game.work(:prune(place)) }
+    :begin_winter | :plant_when_asked => game.ripen()
+  }
+
+  game
+}
+
+// Opens a tab that's one click short of the move.
+fn Move.prepare(self) -> BrowserTab {
+  tab = open_game(@game())
+  match self {
+    :job => tab.click("Ask a neighbor")
+    :grow_when_asked => tab.click("Grow until autumn")
+    :plant_when_asked => tab.click("New tree")
+    :undo | :grow | :begin_winter | :plant => {}
+  }
+
+  tab
+}
+
+type Elsewhere = one_day | one_year | another_tree
+
+fn Elsewhere.done_to(self, take game: Game) -> Game {
+  game.begin_winter()
+  match self {
+    :one_day => if not game.work(:prune(3)) { game.undo() }
+    :one_year => {
+      was_winter = game.album.is_empty()
+      game.ripen()
+      if was_winter { game.begin_winter() }
+    }
+    :another_tree => {
+      game = Game(Garden { seed: 7 })
+      expect game.work(:prune(3))
+    }
+  }
+
+  game
+}
+
+test "a move is made only on the game that the player saw" {
+  set_time_limit(120s)
+
+  move = Move.all[each(0..Move.all.size)]
+  played = each(Elsewhere.one_day, :one_year, :another_tree).done_to(move.game())
+
+  // While a question is open, it's no help that the page behind it has kept up.
+  is_heard = each(false, true)
+  if is_heard and not move.asks { return }
+
+  tab = move.prepare()
+  tab.store(:local, "game", json.encode(played), is_heard: is_heard)
+  tab.click(move.last_click)
+  wait(3s)
+  expect tab.stored(:local, "game") == json.encode(played)
+  expect tab.texts(css(".notebook")) == open_tab("/").texts(css(".notebook"))
+}
+
+test "each move is saved when nothing has happened elsewhere" {
+  move = Move.all[each(0..Move.all.size)]
+  tab = move.prepare()
+  tab.click(move.last_click)
+  expect tab.stored(:local, "game") is some(saved) and saved != json.encode(move.game())
 }
