@@ -24,7 +24,8 @@ before you do it, and can be undone until the winter ends. If you're stuck, ask 
 only one job ahead. Then let the tree grow. Each autumn brings a labeled harvest, and a drawing for
 the album that you can save as an SVG file. The almanac explains the rest.
 
-The game is kept in your browser from your first move on.
+The game is kept in your browser from your first move on, and its tabs share it. A move is made only
+on the game that you saw. If another tab has changed that meanwhile, the page says so and catches up.
 
 ## The rules that it keeps
 
@@ -53,9 +54,11 @@ These are proved too:
   that bore is never lost to a summer.
 - **The end.** The game is won just when all twelve bear in one autumn. Another winter can begin
   unless it's won or that was the twelfth.
-- **Starting again.** No handler starts a new tree without a yes, unless the game was found to be
-  untouched, and only the four moves and starting again write the saved game. This rests on Stet's
-  model of a page, which is experimental.
+- **Starting again.** No handler starts a new tree unless it found the game that it means to replace
+  untouched, or got a yes to a question that's marked as destructive. Only the four moves and
+  starting again write the saved game, and all through one function. That this function refuses any
+  other game than the one you saw is only tested. This rests on Stet's model of a page, which is
+  experimental.
 
 ### Checked when a saved game is read
 

@@ -15,9 +15,12 @@ import ./scene { Scene }
 import ./shelf { Shelf }
 import ./winter { Winter }
 
-// A tree that has been worked on is never thrown away without a yes.
-claim before play.start_again() {
-  dialog.confirm returned true or Game.is_untouched returned true
+// A tree that has been worked on is never thrown away without a yes, and it's the tree that was
+// looked at that goes.
+claim before play.start_again(seen) {
+  Game.is_untouched(self: seen) returned true
+    or (Game.is_untouched(self: seen) returned false
+      and dialog.confirm(is_destructive: true) returned true)
 }
 
 // Nothing else writes the saved game, but for the four moves.
@@ -28,6 +31,9 @@ claim never uses Storage.set except [
   play.begin_winter,
   play.start_again,
 ]
+
+// None of those goes round the check that the saved game is the one that the gardener saw.
+claim never uses Storage.set except [play.save_move]
 
 table Part | title: Str {
   backyard | "Backyard"

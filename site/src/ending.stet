@@ -47,7 +47,8 @@ pub view LastWord(game: Game) {
 pub action plant_anew() {
   skip if running
 
-  if not play.current.is_untouched() {
+  seen = play.current
+  if not seen.is_untouched() {
     is_sure = await dialog.confirm(
       "Start again with a new tree?",
       detail: "This tree and its album will be gone.",
@@ -59,5 +60,5 @@ pub action plant_anew() {
   }
 
   bench.put_down()
-  play.start_again()
+  play.start_again(seen)
 }

@@ -68,8 +68,8 @@ fn second_thoughts(game: Game) -> List<Text> {
 pub action end_winter() {
   skip if running
 
-  asked_about = play.current
-  thoughts = second_thoughts(asked_about)
+  seen = play.current
+  thoughts = second_thoughts(seen)
   if not thoughts.is_empty() {
     is_sure = await dialog.confirm(
       "Let the winter end?",
@@ -78,10 +78,9 @@ pub action end_winter() {
       decline: "Keep working",
     )
 
-    // Another tab may have moved the game on while the question was open.
-    if not is_sure or play.current != asked_about { return }
+    if not is_sure { return }
   }
 
   bench.put_down()
-  play.ripen()
+  play.ripen(seen)
 }

@@ -1,5 +1,6 @@
 // The game in progress, which is kept in the browser, and the turning of its seasons.
 import storage
+import widgets/toasts
 import ./game { Game }
 import ./garden { Garden }
 import ./jobs { Job }
@@ -34,14 +35,33 @@ pub live album =
 
 pub live tasted = game.tasted_in(@album)
 
-pub fn work(job: Job) { _ = @saved.change(it => it.work(job)) }
+type Overtaken {}
 
-pub fn undo() { @saved.change(it => it.undo()) }
+// Makes a move on the game that the gardener saw, or else returns false. Another tab may have saved
+// a different one while a question was open, or while this tab was frozen and heard nothing.
+pub fn save_move(seen: Game, move: pure fn(edit Game)) -> Bool {
+  @saved.change(it => {
+    if it != seen { fail Overtaken {} }
+    move(edit it)
+  }) catch _ {
+    @saved.read_again()
+    toasts.show("Another tab has moved this game on, so nothing was done.", kind: :warning)
+    return false
+  }
 
-pub action ripen() {
+  true
+}
+
+pub fn work(job: Job) {
+  _ = save_move(@current, it => { _ = it.work(job) })
+}
+
+pub fn undo() { _ = save_move(@current, it => it.undo()) }
+
+pub action ripen(seen: Game) {
   restart if running
 
-  @saved.change(it => it.ripen())
+  if not save_move(seen, it => it.ripen()) { return }
   if Window.matches_media("(prefers-reduced-motion: reduce)") { return }
   for next in [Season.spring, :summer] {
     @passing = next
@@ -51,6 +71,9 @@ pub action ripen() {
   @passing = none
 }
 
-pub fn start_again() { @saved.set(fresh_game()) }
+pub fn start_again(seen: Game) {
+  fresh = fresh_game()
+  _ = save_move(seen, it => { it = copy fresh })
+}
 
-pub fn begin_winter() { @saved.change(it => it.begin_winter()) }
+pub fn begin_winter() { _ = save_move(@current, it => it.begin_winter()) }

@@ -115,3 +115,28 @@ test "each move is saved when nothing has happened elsewhere" {
   tab.click(move.last_click)
   expect tab.stored(:local, "game") is some(saved) and saved != json.encode(move.game())
 }
+
+test "a move that's refused is explained, and can then be made" {
+  tab = Move.plant.prepare()
+  tab.store(:local, "game", json.encode(Move.undo.game()), is_heard: false)
+  tab.click("New tree")
+  expect tab.is_visible("Another tab has moved this game on, so nothing was done.")
+  tab.click("Undo")
+  expect tab.is_visible("1 day left")
+}
+
+test "a game goes on in a browser that can't save it" {
+  tab = open_game(first_winter())
+  tab.set_storage_full(true)
+  for place in [10, 11] { tend(tab, place, "Prune") }
+  expect tab.texts(css(".diary li")) == ["Prune A11", "Prune A12"]
+  expect tab.is_visible("Your changes couldn't be saved on this device.")
+}
+
+test "a saved game that can't be read is set aside by a new tree, and not erased" {
+  tab = open_tab("/")
+  tab.store(:local, "game", "a later version's game")
+  tab.click("New tree")
+  expect tab.stored(:local, "game.unread") == "a later version's game"
+  expect tab.count(css(".alert")) == 0
+}
