@@ -151,3 +151,22 @@ test "a plan gives the gravest news first, and a gain with its sign" {
   tab.click(marker(4))
   expect tab.texts(css(".effects li b")) == ["Ladybird", "Lamplighter"]
 }
+
+test "Enter on a branch only plans the graft" {
+  tab = open_game(first_winter())
+  tab.click("Pick up Ladybird")
+  tab.press_in(marker(1), "enter")
+  expect tab.texts(css(".days small")) == ["4 days left"]
+  expect tab.is_visible("Plain fork A comes off, with the 4 branches on it.")
+}
+
+test "so does Space, however long it's held" {
+  tab = open_game(first_winter())
+  tab.click("Pick up Ladybird")
+  tab.focus(marker(1))
+  tab.key_down("space")
+  tab.key_repeat("space")
+  tab.key_up("space")
+  expect tab.texts(css(".days small")) == ["4 days left"]
+  expect tab.is_visible("Plain fork A comes off, with the 4 branches on it.")
+}
