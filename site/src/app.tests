@@ -1,5 +1,7 @@
 import json
-import test_tabs { css, open_blank_tab, open_tab, wait }
+import random
+import test_tabs { BrowserTab, css, open_blank_tab, open_tab, wait }
+import ./frame
 import ./helpers
 import ./page_helpers { end_winter, first_winter, marker, open_game }
 
@@ -49,4 +51,41 @@ test "random clicking never breaks the page" {
   var game = helpers.advised_game(2, each(0, 4))
   game.begin_winter()
   open_game(game).run_random_steps(120)
+}
+
+type Key = enter | space
+
+data Stroke { key: Key, is_held: Bool }
+
+fn Stroke.press_in(self, tab: BrowserTab, target: Str) {
+  tab.focus(target)
+  tab.key_down(@key.name)
+  if @is_held { tab.key_repeat(@key.name) }
+  tab.key_up(@key.name)
+}
+
+// The branches are drawn apart from the buttons, which they'd otherwise crowd out.
+fn controls(tab: BrowserTab, with_branches: Bool) -> List<Text> {
+  if tab.count(css("dialog[open]")) > 0 { return ["Grow anyway", "Keep working"] }
+  branches = List.filled_by(frame.place_count, marker).filter(branch => tab.count(branch) == 1)
+  if with_branches and not branches.is_empty() { return branches }
+  buttons = ".notebook button:enabled"
+  tab.texts(css(buttons)).map(text => css(buttons, text: text))
+}
+
+test "a key on any control does just what a click does" {
+  set_time_limit(120s)
+
+  stroke = Stroke { key: each(Key.enter, :space), is_held: each(false, true) }
+  mouse = open_game(first_winter())
+  keyboard = open_game(first_winter(), browser: "keyboard")
+  var dice = random.new(1)
+  for _ in 0..80 {
+    targets = controls(mouse, dice.below(3) == 0)
+    target = targets[dice.below(targets.size)]
+    mouse.click(target)
+    stroke.press_in(keyboard, target)
+    wait(3s)
+    expect keyboard.texts(css(".notebook")) == mouse.texts(css(".notebook"))
+  }
 }

@@ -3,8 +3,8 @@ import test_tabs { BrowserTab, css, open_blank_tab, wait }
 import ./game { Game }
 import ./garden { Garden }
 
-pub fn open_game(game: Game) -> BrowserTab {
-  tab = open_blank_tab()
+pub fn open_game(game: Game, browser: Str = "tab") -> BrowserTab {
+  tab = open_blank_tab(browser: browser)
   tab.store(:local, "game", json.encode(game))
   tab.visit("/")
   tab
