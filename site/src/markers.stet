@@ -60,6 +60,8 @@ pub view Markers(summer: Summer) {
   }
 }
 
+// It takes its keys as a real button does: Enter once, and Space as it's let go. A plan moves the
+// focus to "Do it", which mustn't get the rest of the same press.
 view Marker(place: Place, at: Point, label: Str, children: view()) {
   <g
     class="marker"
@@ -71,8 +73,9 @@ view Marker(place: Place, at: Point, label: Str, children: view()) {
     data-tip={label}
     aria-pressed={bench.chosen_place == place}
     on.click={bench.touch(place)}
-    on.keydown.enter={bench.touch(place)}
-    on.keydown.space.prevent={bench.touch(place)}
+    on.keydown.enter.prevent={if not event.repeat { bench.touch(place) }}
+    on.keydown.space.prevent={}
+    on.keyup.space={bench.touch(place)}
   >
     <circle class="halo" r="30"/>
     children()
