@@ -1,5 +1,6 @@
 import test_tabs { css, wait }
-import ./page_helpers { end_winter, first_winter, graft, grow, marker, open_game }
+import ./helpers
+import ./page_helpers { end_winter, first_winter, graft, grow, marker, open_game, open_phone }
 
 with test_tabs
 
@@ -57,4 +58,9 @@ test "a reload in spring neither loses the harvest nor repeats it" {
   end_winter(tab)
   tab.reload()
   expect tab.is_visible("Autumn, year 1") and tab.texts(css(".crate li")) == ["Plain × 15"]
+}
+
+test "a phone shows the whole width of the harvest" {
+  tab = open_phone(helpers.advised_game(0, 5), 390)
+  expect not tab.overflows_horizontally(css(".leaf"))
 }

@@ -10,6 +10,16 @@ pub fn open_game(game: Game, browser: Str = "tab") -> BrowserTab {
   tab
 }
 
+// A touch screen also gets larger type.
+pub fn open_phone(game: Game, width: Int) -> BrowserTab {
+  tab = open_blank_tab()
+  tab.add_touch_screen()
+  tab.resize(width, 740)
+  tab.store(:local, "game", json.encode(game))
+  tab.visit("/")
+  tab
+}
+
 pub fn first_winter() -> Game { Game(Garden { seed: 1 }) }
 
 pub fn end_winter(tab: BrowserTab) {
