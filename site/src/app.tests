@@ -3,7 +3,7 @@ import random
 import test_tabs { BrowserTab, css, open_blank_tab, open_tab, wait }
 import ./frame
 import ./helpers
-import ./page_helpers { end_winter, first_winter, marker, open_game }
+import ./page_helpers { end_winter, first_winter, marker, open_game, open_phone }
 
 with test_tabs
 
@@ -88,4 +88,28 @@ test "a key on any control does just what a click does" {
     wait(3s)
     expect keyboard.texts(css(".notebook")) == mouse.texts(css(".notebook"))
   }
+}
+
+// The picture is left out, since on a phone it's meant to run to the window's edges.
+fn expect_fit(tab: BrowserTab) {
+  inner =
+    ":is(.notebook, .shelf, .almanac) :is(div, section, header, footer, ul, ol, li, p, button)"
+  expect not tab.overflows_horizontally(css("html, {inner}"))
+}
+
+test "on every screen and at every width, nothing is wider than its box" {
+  set_time_limit(120s)
+
+  tab = open_phone(helpers.advised_game(0, 5), each(320, 360, 390, 768, 1024))
+  expect_fit(tab)
+  for control in [
+    "Album", "Almanac", "Backyard", "On to winter", marker(4), "Close",
+    "Take a cutting of Thunderhead", marker(1),
+  ] {
+    tab.tap(control)
+    expect_fit(tab)
+  }
+
+  tab.type("Bridge", "Lamplighter (join 64%)")
+  expect_fit(tab)
 }
