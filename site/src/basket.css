@@ -15,7 +15,7 @@ button:disabled { opacity: 0.5 }
 .family { color: var(--faded-ink); font-family: var(--font-heading); font-style: italic }
 .traits, .kin { font-size: 0.88rem }
 
-.cuttings { display: grid; grid-template-columns: repeat(5, minmax(0, 1fr)); gap: 0.2rem 0 }
+.cuttings { display: grid; grid-template-columns: repeat(auto-fill, minmax(4.3rem, 1fr)); gap: 0.2rem 0 }
 .cuttings h4 { grid-column: 1 / -1 }
 .cuttings button { display: grid; justify-items: center; gap: 0; padding: 0.15rem 0; border-radius: 8px; font: 0.78rem var(--font-heading) }
 .cuttings button:hover:enabled { background: var(--paper) }

@@ -1,4 +1,4 @@
-.crate { display: grid; grid-template-columns: 1fr 1fr; gap: 0.35rem; margin: 0; padding: 0.55rem; border: 3px solid #b08a55; border-radius: 6px; background: repeating-linear-gradient(#dcbd8a 0 2.2rem, #c9a772 0 2.35rem); list-style: none }
+.crate { display: grid; grid-template-columns: repeat(auto-fill, minmax(10.5em, 1fr)); gap: 0.35rem; margin: 0; padding: 0.55rem; border: 3px solid #b08a55; border-radius: 6px; background: repeating-linear-gradient(#dcbd8a 0 2.2rem, #c9a772 0 2.35rem); list-style: none }
 .crate:empty { display: none }
 
 .crate li { display: flex; align-items: center; gap: 0.25rem; padding: 0.1rem 0.3rem; border-radius: 3px; background: var(--leaf-paper); box-shadow: 0 1px 2px #5d4a2f70 }

@@ -42,7 +42,7 @@ view Label(picking: Picking, is_wish: Bool) {
         <p class="taste">{lore.taste(picking.variety)}</p>
       </div>
     } else {
-      <p><b>{picking.variety.label}</b><span class="count">" × {picking.apples}"</span></p>
+      <p><b>{picking.variety.label}</b>" "<span class="count">"× {picking.apples}"</span></p>
     }
   </li>
 }

@@ -1,4 +1,4 @@
-.pieces { display: flex; align-items: start; margin: 0; padding: 0; list-style: none; text-align: center }
+.pieces { display: flex; flex-wrap: wrap; align-items: start; row-gap: 0.4rem; margin: 0; padding: 0; list-style: none; text-align: center }
 
 .piece { flex: 1; display: grid; padding-top: 0.2rem; border-top: 14px solid; line-height: 1.2 }
 .piece b { font-family: var(--font-heading) }

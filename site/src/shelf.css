@@ -26,6 +26,10 @@ li .wish { position: absolute; top: 0.2rem; right: 8%; font-size: 0.85rem }
   ul { grid-template-columns: repeat(6, minmax(0, 1fr)) }
 }
 
+@container (max-width: 23rem) {
+  ul { grid-template-columns: repeat(4, minmax(0, 1fr)) }
+}
+
 @container (max-width: 50rem) {
   .label { font-size: 0.72rem }
 }
