@@ -1,6 +1,9 @@
 import test_tabs { css, wait }
+import ./advice
 import ./helpers
-import ./page_helpers { end_winter, first_winter, graft, grow, marker, open_game, open_phone }
+import ./page_helpers {
+  end_winter, first_winter, graft, grow, is_in_sight, marker, open_game, open_phone,
+}
 
 with test_tabs
 
@@ -63,4 +66,13 @@ test "a reload in spring neither loses the harvest nor repeats it" {
 test "a phone shows the whole width of the harvest" {
   tab = open_phone(helpers.advised_game(0, 5), 390)
   expect not tab.overflows_horizontally(css(".leaf"))
+}
+
+test "a phone opens the harvest at its first taste" {
+  var game = helpers.advised_game(0, 4)
+  game.begin_winter()
+  while advice.suggest(game) is some(job) { expect game.work(job) }
+  tab = open_phone(game, 360)
+  grow(tab)
+  expect is_in_sight(tab, css(".crate .first"))
 }

@@ -1,7 +1,8 @@
 import test_tabs { css }
 import ./game { Game }
+import ./helpers
 import ./looks
-import ./page_helpers { first_winter, graft, marker, open_game }
+import ./page_helpers { first_winter, graft, is_in_sight, marker, open_game, open_phone }
 
 with test_tabs
 
@@ -169,4 +170,13 @@ test "so does Space, however long it's held" {
   tab.key_up("space")
   expect tab.texts(css(".days small")) == ["4 days left"]
   expect tab.is_visible("Plain fork A comes off, with the 4 branches on it.")
+}
+
+test "a phone opens a plan at its gravest news" {
+  var game = helpers.advised_game(0, 5)
+  game.begin_winter()
+  tab = open_phone(game, 320)
+  tab.tap("Take a cutting of Thunderhead")
+  tab.tap(marker(1))
+  expect is_in_sight(tab, css(".effects li", text: "Bellringer loses its last tip"))
 }

@@ -11,13 +11,19 @@ pub fn open_game(game: Game, browser: Str = "tab") -> BrowserTab {
 }
 
 // A touch screen also gets larger type.
-pub fn open_phone(game: Game, width: Int) -> BrowserTab {
+pub fn open_phone(game: Game, width: Int, height: Int = 740) -> BrowserTab {
   tab = open_blank_tab()
   tab.add_touch_screen()
-  tab.resize(width, 740)
+  tab.resize(width, height)
   tab.store(:local, "game", json.encode(game))
   tab.visit("/")
   tab
+}
+
+// Whether it's in the window, and not under the picture, which stays at the top of a phone.
+pub fn is_in_sight(tab: BrowserTab, target: Str, window_height: Int = 740) -> Bool {
+  box = tab.bounding_box(target)
+  box.y > -1.0 and box.y + box.height < F64(window_height + 1) and not box.overlaps(tab.bounding_box(css(".scene")))
 }
 
 pub fn first_winter() -> Game { Game(Garden { seed: 1 }) }
