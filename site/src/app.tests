@@ -3,7 +3,7 @@ import random
 import test_tabs { BrowserTab, css, open_blank_tab, open_tab, wait }
 import ./frame
 import ./helpers
-import ./page_helpers { end_winter, first_winter, marker, open_game, open_phone }
+import ./page_helpers { end_winter, first_winter, grow, is_in_sight, marker, open_game, open_phone }
 
 with test_tabs
 
@@ -112,4 +112,29 @@ test "on every screen and at every width, nothing is wider than its box" {
 
   tab.type("Bridge", "Lamplighter (join 64%)")
   expect_fit(tab)
+}
+
+test "every plan and every harvest opens at its heading, whatever the window" {
+  set_time_limit(120s)
+
+  (width, height) = each((320, 568), (390, 740), (740, 360), (768, 1024), (1280, 600))
+  var game = helpers.advised_game(0, 4)
+  game.begin_winter()
+  tab = open_phone(game, width, height: height)
+  for steps in [
+    ["Ask a neighbor"].list(),
+    [marker(1), "Prune"],
+    ["Take a cutting of Ladybird", marker(2)],
+  ] {
+    for step in steps { tab.tap(step) }
+    expect is_in_sight(tab, css(".note-card h3"), window_height: height)
+    expect tab.is_focused("Do it (1 day)")
+    tab.tap("Close")
+  }
+
+  grow(tab)
+  expect is_in_sight(tab, css(".notebook h2"), window_height: height)
+  expect tab.is_focused("On to winter")
+  tab.reload()
+  expect is_in_sight(tab, css(".notebook h2"), window_height: height)
 }
