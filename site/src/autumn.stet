@@ -24,11 +24,14 @@ pub view Growing() {
 }
 
 pub view Autumn() {
+  // The button at the foot takes the focus, which on a small screen scrolls past the harvest.
+  task show_top { Window.scroll_into_view("harvest-heading") }
+
   game = play.current
   autumn = game.album.last() else return
   told = report.of(autumn, game.album[..game.album.size - 1])
 
-  <header>
+  <header id="harvest-heading">
     <h2>"Autumn, year {game.year()}"</h2>
     <p class="weather" role="status">{words.harvest(autumn.summer())}</p>
   </header>

@@ -4,7 +4,7 @@ import ./bench
 
 pub view NoteCard(title: Str, children: view()) {
   <section class="note-card" aria-label={title}>
-    <header>
+    <header id="card-heading">
       <h3>{title}</h3>
       <button class="icon ghost small" aria-label="Close" on.click={bench.put_down()}>
         <Icon name={icons.x}/>

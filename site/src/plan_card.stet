@@ -10,6 +10,9 @@ import ./tree { Tree }
 import ./words
 
 pub view PlanCard(job: Job) {
+  // "Do it" takes the focus, which on a small screen scrolls past the warnings.
+  task show_top { Window.scroll_into_view("card-heading") }
+
   <NoteCard title={words.job(job)}>
     if job is :graft(place, twig, bridge) { <Joinery place={place} twig={twig} bridge={bridge}/> }
     <p class="purpose">{purpose(job, play.summer.tree)}</p>
