@@ -16,3 +16,9 @@ test "the shelf follows a plan, and goes back when it's dropped" {
   tab.click("Never mind")
   expect tab.is_visible("0 of 12 will bear this year") and tab.count(css(".shelf .fed")) == 0
 }
+
+test "a narrow window still says what the hearts mean" {
+  tab = open_game(first_winter())
+  tab.resize(700, 800)
+  expect tab.is_visible("You most want to taste these")
+}
