@@ -138,3 +138,13 @@ test "every plan and every harvest opens at its heading, whatever the window" {
   tab.reload()
   expect is_in_sight(tab, css(".notebook h2"), window_height: height)
 }
+
+test "a keyboard can reach every tooltip" {
+  tab = open_game(helpers.advised_game(0, 5))
+  for control in ["Album", "Almanac", "Backyard", "On to winter", marker(4), "Prune"] {
+    tab.click(control)
+    expect tab.count(css("[data-tip]:not(button, [tabindex='0'])")) == 0
+  }
+
+  expect tab.count(css("[data-tip]")) > 0
+}
