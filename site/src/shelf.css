@@ -1,6 +1,6 @@
 .shelf { container-type: inline-size; display: grid; gap: 0.1rem }
 
-.tally { display: flex; justify-content: space-between; color: var(--faded-ink); font-size: 0.9rem }
+.tally { display: flex; flex-wrap: wrap; justify-content: space-between; color: var(--faded-ink); font-size: 0.9rem }
 .tally small { font-size: inherit }
 .tally b { color: var(--ink) }
 
@@ -23,6 +23,7 @@ li .wish { position: absolute; top: 0.2rem; right: 8%; font-size: 0.85rem }
 .fed { align-self: end; padding: 0 0.4rem; border-radius: 1rem; background: var(--health-fill); color: var(--health-ink); font-size: 0.75rem; font-weight: 700; line-height: 1.05rem }
 
 @container (max-width: 46rem) {
+  .tally small { order: 1; width: 100%; text-align: center }
   ul { grid-template-columns: repeat(6, minmax(0, 1fr)) }
 }
 

@@ -15,7 +15,7 @@ pub view Shelf() {
         <b>"{bench.summer.ripe().size}"</b>
         " of 12 {if play.season == :autumn { "bore" } else { "will bear" }} this year"
       </span>
-      <small class="wide-only">
+      <small>
         <i class="wish"><Icon name={icons.heart}/></i>" You most want to taste these"
       </small>
       <span><b>"{play.tasted.size}"</b>" tasted so far"</span>
@@ -39,12 +39,7 @@ view Spot(variety: Variety, best: Crop?, is_tasted: Bool, is_wish: Bool) {
     <span class="label">{variety.label}</span>
     if is_tasted { <span class="sr-only">"tasted"</span> }
     if is_wish {
-      <span
-        class="wish"
-        role="img"
-        aria-label="most wanted"
-        data-tip="You most want to taste this one"
-      >
+      <span class="wish" role="img" aria-label="most wanted">
         <Icon name={icons.heart}/>
       </span>
     }
