@@ -1,7 +1,7 @@
 import json
 import test_tabs { BrowserTab, css, open_tab, wait }
 import ./helpers { advised_game }
-import ./page_helpers { first_winter, open_game, tend }
+import ./page_helpers { end_winter, first_winter, open_game, tend }
 
 with test_tabs
 
@@ -139,4 +139,15 @@ test "a saved game that can't be read is set aside by a new tree, and not erased
   tab.click("New tree")
   expect tab.stored(:local, "game.unread") == "a later version's game"
   expect tab.count(css(".alert")) == 0
+}
+
+test "a spring that's cut short doesn't last for ever" {
+  tab = open_game(first_winter())
+  end_winter(tab)
+  tab.set_reduced_motion(true)
+  tab.click("New tree")
+  tab.click("Start again")
+  end_winter(tab)
+  wait(10s)
+  expect tab.texts(css(".notebook h2")) == ["Autumn, year 1"]
 }
