@@ -15,6 +15,9 @@ var first_game = fresh_game()
 // The spring or the summer that's on show. The harvest has been saved by then.
 var passing: Season? = none
 
+// Only `ripen` moves the seasons on, so one that outlasted it would stay for ever.
+tested claim @passing is none or ripen.running
+
 live saved = storage.slot("game", @first_game)
 
 pub live current = @saved.value
