@@ -64,6 +64,7 @@ pub fn undo() { _ = save_move(@current, it => it.undo()) }
 pub action ripen(seen: Game) {
   restart if running
 
+  @passing = none
   if not save_move(seen, it => it.ripen()) { return }
   if Window.matches_media("(prefers-reduced-motion: reduce)") { return }
   for next in [Season.spring, :summer] {
