@@ -199,6 +199,9 @@ pub fn tasted_in(album: [Autumn]) -> List<Variety> {
     result.has(variety) == any autumn in album { autumn.summer().ripe().has(variety) }
   }
 
+  // The page counts these, so none is there twice, and nor is the plain apple.
+  claim result.size == twelve.count(variety => result.has(variety))
+
   var picked = List<Variety>()
   for at, autumn in album {
     invariant every variety in twelve {

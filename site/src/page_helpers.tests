@@ -23,7 +23,9 @@ pub fn open_phone(game: Game, width: Int, height: Int = 740) -> BrowserTab {
 // Whether it's in the window, and not under the picture, which stays at the top of a phone.
 pub fn is_in_sight(tab: BrowserTab, target: Str, window_height: Int = 740) -> Bool {
   box = tab.bounding_box(target)
-  box.y > -1.0 and box.y + box.height < F64(window_height + 1) and not box.overlaps(tab.bounding_box(css(".scene")))
+  box.y > -1.0
+    and box.y + box.height < F64(window_height + 1)
+    and not box.overlaps(tab.bounding_box(css(".scene")))
 }
 
 pub fn first_winter() -> Game { Game(Garden { seed: 1 }) }

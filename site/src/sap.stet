@@ -79,7 +79,11 @@ pub type Flow { pub readonly units: List<Size> } where units.size == place_count
 
 // The units that go on from a place to the branches above it.
 pub fn Flow.leaving(self, place: Place) -> Size {
+  spec third = if place == trunk { @units[3] } else { 0 }
   claim result <= @units[place]
+  claim if place < fork_count {
+    result == @units[first_above(place)] + @units[first_above(place) + 1] + third
+  }
 
   if place >= fork_count { 0 } else { @units[first_above(place)..end_above(place)].sum() }
 }
