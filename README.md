@@ -11,6 +11,19 @@ only been tried in Chromium.
     stet prove          # proves the claims
     stet release        # writes the site to site/dist
 
+## Open questions for the owner
+
+- **Should a poor join cost sap where a branch has no rival?** A join only scales a branch's pull, so
+  one that's alone at its fork gets all the sap, even through a bridge. The brief could also mean
+  that every join loses some. That would change the sap in games that people have saved.
+- **Should the album be proof against editing by hand?** It isn't, within the limits under "Checked
+  when a saved game is read". Saving each winter's jobs would close that, but only by refusing the
+  games that were saved without them.
+- **Should a saved game that can't be read be offered back?** The page says so and starts a new tree.
+  The old text is kept in the browser under `game.unread`, where no player will find it.
+- **Should a game outlast a crash of the browser?** One that's killed can lose its last minute of
+  moves. Stet's `:unsent` storage wouldn't, but saved games would have to be moved there.
+
 ## How to play
 
 Each winter the neighbors bring up to three twigs, and you have four fine days. A job takes a day.
@@ -48,7 +61,8 @@ These are proved too:
   Either serves as a bridge, even once it's grafted. A twig isn't brought before its year or while
   it's on the tree, and otherwise is left out only when three others fill the basket.
 - **The harvest** is the forecast for the tree as you left it, with that year's sap. It goes in the
-  album, and no move changes an earlier page. An apple counts as tasted just when some page bore it.
+  album, and no move changes an earlier page. Each of the twelve counts as tasted, once, just when
+  some page bore it.
 - **The next winter** finds the tree as that summer leaves it. A tip withers just when it starves
   for the second summer running, and a branch sprouts just as "What was decided" says below. A tip
   that bore is never lost to a summer.
@@ -74,7 +88,8 @@ that was really played passes, and that the check can't panic.
   branch of a variety that you didn't have.
 
 An earlier winter's jobs aren't saved, so they can't be played again. A page of the album that was
-edited by hand within those limits is loaded, as with a fifth pruning or a bridge that you lacked.
+edited by hand within those limits is loaded, as with a fifth pruning, a bridge that you lacked or a
+tied trunk.
 
 The check works out each year's sap and growth again. So retuning them would refuse games that
 people have saved, and `stet check` stops such a change until it's accepted.
@@ -88,9 +103,12 @@ people have saved, and `stet check` stops such a change until it's accepted.
 - The advice, the places that are offered for a twig, the autumn's news and the ribbons.
 - That a saved game reads back as it was written, including one from an earlier version.
 - All that the page shows, and the rest of what it does. The proofs stop at the values that it's
-  drawn from. One test sets each branch's card beside the numbers on the tree.
-- That the game can be won. Following the advice wins at least nine of twelve sample gardens, but
-  nothing says that every garden can be.
+  drawn from. One test sets each branch's card beside the numbers on the tree, one plays the same
+  game by mouse and by keyboard, and two measure the page on phones and tablets.
+- That a move is refused when another tab has changed the game, and that spring always ends.
+- That the game can be won. Following the advice wins at least nine of twelve sample gardens.
+  With today's numbers, a search outside this project found a win for each of the million gardens
+  that the page can deal, and `Game` accepted them all. No test repeats that search.
 
 ## What was decided where the brief is silent
 
@@ -99,7 +117,7 @@ people have saved, and `stet check` stops such a change until it's accepted.
 - A branch that isn't tied fills the empty places above it with shoots if it has the sap for two
   apples, and its sap times its wood's vigor comes to 60. The trunk never withers.
 - "The quality of the joins below" is the join at the foot of each branch, which scales its pull. So
-  a poor join low down leaves less for every fork above it.
+  a poor join low down leaves less for every fork above it, if the branch has a rival at its fork.
 - A graft that wouldn't take is refused with the reason, and costs neither the twig nor the day.
 - A twig that's left unused, or lost from the tree, is brought again. Those that came first have
   the first places in the basket.
