@@ -1,6 +1,5 @@
-import json
 import random
-import test_tabs { BrowserTab, css, open_blank_tab, open_tab, wait }
+import test_tabs { BrowserTab, css, open_tab, wait }
 import ./frame
 import ./helpers
 import ./page_helpers { end_winter, first_winter, grow, is_in_sight, marker, open_game, open_phone }
@@ -21,11 +20,7 @@ test "the tree blossoms, and then bears" {
 }
 
 test "every page fits a phone, where a finger can graft" {
-  tab = open_blank_tab()
-  tab.add_touch_screen()
-  tab.resize(360, 740)
-  tab.store(:local, "game", json.encode(helpers.advised_game(2, 4)))
-  tab.visit("/")
+  tab = open_phone(helpers.advised_game(2, 4), 360)
   for part in ["Album", "Almanac", "Backyard", "On to winter"] {
     tab.tap(part)
     expect not tab.overflows_horizontally(css("html"))
