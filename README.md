@@ -11,19 +11,6 @@ only been tried in Chromium.
     stet prove          # proves the claims
     stet release        # writes the site to site/dist
 
-## Open questions for the owner
-
-- **Should a poor join cost sap where a branch has no rival?** A join only scales a branch's pull, so
-  one that's alone at its fork gets all the sap, even through a bridge. The brief could also mean
-  that every join loses some. That would change the sap in games that people have saved.
-- **Should the album be proof against editing by hand?** It isn't, within the limits under "Checked
-  when a saved game is read". Saving each winter's jobs would close that, but only by refusing the
-  games that were saved without them.
-- **Should a saved game that can't be read be offered back?** The page says so and starts a new tree.
-  The old text is kept in the browser under `game.unread`, where no player will find it.
-- **Should a game outlast a crash of the browser?** One that's killed can lose its last minute of
-  moves. Stet's `:unsent` storage wouldn't, but saved games would have to be moved there.
-
 ## How to play
 
 Each winter the neighbors bring up to three twigs, and you have four fine days. A job takes a day.
@@ -118,11 +105,16 @@ people have saved, and `stet check` stops such a change until it's accepted.
   apples, and its sap times its wood's vigor comes to 60. The trunk never withers.
 - "The quality of the joins below" is the join at the foot of each branch, which scales its pull. So
   a poor join low down leaves less for every fork above it, if the branch has a rival at its fork.
+  A branch with no rival loses nothing by its join, even through a bridge.
 - A graft that wouldn't take is refused with the reason, and costs neither the twig nor the day.
 - A twig that's left unused, or lost from the tree, is brought again. Those that came first have
   the first places in the basket.
 - The three apples that you most want are drawn from the six delicate ones for each new tree.
 - The game ends when all twelve bear together, or with the twelfth autumn.
+- The album needn't be proof against editing by hand, beyond what's checked when a game is read.
+- A saved game that can't be read isn't offered back. The page says so and starts a new tree, and
+  the old text stays in the browser under `game.unread`.
+- A browser that's killed may lose its last moves.
 
 ## The code
 
