@@ -1,5 +1,6 @@
 import json
 import test_tabs { BrowserTab, css, open_blank_tab, wait }
+import ./frame { Place }
 import ./game { Game }
 import ./garden { Garden }
 
@@ -29,6 +30,15 @@ pub fn is_in_sight(tab: BrowserTab, target: Str, window_height: Int = 740) -> Bo
 }
 
 pub fn first_winter() -> Game { Game(Garden { seed: 1 }) }
+
+// The second winter, after a Ladybird was grafted in the first. At A1 or A12 it starved.
+pub fn lean_ladybird(place: Place) -> Game {
+  var game = first_winter()
+  expect game.work(:graft(place, :ladybird, none))
+  game.ripen()
+  game.begin_winter()
+  game
+}
 
 pub fn end_winter(tab: BrowserTab) {
   tab.click("Grow until autumn")
