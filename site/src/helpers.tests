@@ -1,7 +1,9 @@
+import random
 import ./advice
 import ./frame { Place }
 import ./game { Game }
 import ./garden { Garden }
+import ./jobs { Job }
 import ./tree { Tree }
 import ./varieties { Variety }
 
@@ -58,4 +60,43 @@ pub fn advised_game(seed: u32, years: Int) -> Game {
   }
 
   game
+}
+
+// The winter after some years of grafting twigs on tips at random, which leaves many starving.
+pub fn careless_game(seed: u32, years: Int) -> Game {
+  var game = Game(Garden { seed }), dice = random.new(seed)
+  for _ in 0..years {
+    while game.days_left() > 0 {
+      grafts = possible_jobs(game).filter(job => {
+        job is :graft(place, _, _) and game.tree().is_tip(place)
+      })
+
+      if grafts.is_empty() { break }
+      expect game.work(grafts[dice.below(grafts.size)])
+    }
+
+    game.ripen()
+    game.begin_winter()
+  }
+
+  game
+}
+
+// Every job that can be done now, with the best join for each graft.
+pub fn possible_jobs(game: Game) -> List<Job> {
+  twigs = game.twigs()
+  var found = List<Job>()
+  for place in 0..frame.place_count {
+    found.extend([Job.prune(place), :tie(place), :untie(place)])
+    found.extend(twigs.filter_map(twig => advice.best_graft(game, place, twig)))
+  }
+
+  found.filter(job => game.try_out(job) is not none)
+}
+
+// The places of the branches that are gone once the summer has really been played.
+pub fn taken_by_summer(game: Game) -> List<Int> {
+  var played = copy game
+  played.ripen()
+  places_of(game.tree()).filter(place => not played.tree().has(place))
 }

@@ -3,6 +3,7 @@ import test_tabs { BrowserTab, css, open_blank_tab, wait }
 import ./frame { Place }
 import ./game { Game }
 import ./garden { Garden }
+import ./jobs { Job }
 
 pub fn open_game(game: Game, browser: Str = "tab") -> BrowserTab {
   tab = open_blank_tab(browser: browser)
@@ -63,4 +64,17 @@ pub fn graft(tab: BrowserTab, twig: Str, place: Int) {
   tab.click("Pick up {twig}")
   tab.click(marker(place))
   tab.click("Do it (1 day)")
+}
+
+// Opens the plan for a job. A graft gets the best join.
+pub fn plan(tab: BrowserTab, job: Job) {
+  branch = marker(job.place())
+  steps: List<Text> = match job {
+    :graft(_, twig, _) => [css("button[aria-label$=' {twig.label}']"), branch]
+    :prune(_) => [branch, "Prune"]
+    :tie(_) => [branch, "Tie down"]
+    :untie(_) => [branch, "Untie"]
+  }
+
+  for step in steps { tab.press_in(step, "enter") }
 }

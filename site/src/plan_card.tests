@@ -1,5 +1,9 @@
+import random
 import test_tabs { css }
-import ./page_helpers { first_winter, grow, lean_ladybird, marker, open_game }
+import ./frame
+import ./game { Game }
+import ./helpers { careless_game, possible_jobs, taken_by_summer }
+import ./page_helpers { first_winter, grow, lean_ladybird, marker, open_game, plan }
 
 with test_tabs
 
@@ -56,4 +60,55 @@ test "a dying tip that's cut off, or grafted over with its own wood, isn't saved
   tab.click("Take a cutting of Ladybird")
   tab.click(marker(4))
   expect tab.is_visible("Do it (1 day)") and tab.count(css(".effects li")) == 0
+}
+
+// What a plan should say of life and death, found by playing the summer with the job and without.
+fn played_fates(game: Game, job: Job) -> List<Text> {
+  var worked = copy game
+  expect worked.work(job)
+  (lost_without, lost_with) = (taken_by_summer(game), taken_by_summer(worked))
+  var doomed = List<Text>(), saved = List<Text>()
+  for tip in worked.forecast(worked.tree()).crops {
+    if tip.variety == :plain or job is :graft(site, _, _) and site == tip.place { continue }
+    name = "{tip.variety.label} at {frame.name(tip.place)}"
+    gauge = "{tip.sap}/{tip.variety.thirst}"
+    match (lost_without.has(tip.place), lost_with.has(tip.place)) {
+      (false, true) => doomed.push("{name} will wither {gauge}")
+      (true, false) => saved.push("{name} is saved {gauge}")
+      else => {}
+    }
+  }
+
+  doomed + saved
+}
+
+test "a plan names just the tips that its job really dooms or saves" {
+  set_time_limit(120s)
+
+  // These winters have jobs of every kind. In the first, one job can both doom and save.
+  (seed, years) = each((18, 8), (2, 6), (21, 4), (46, 4), (66, 6))
+  game = careless_game(u32(seed), years)
+  var jobs = possible_jobs(game), dice = random.new(1)
+  dice.shuffle(edit jobs)
+
+  // Most jobs are of no consequence, so a few are drawn from each kind.
+  dying = taken_by_summer(game)
+  told = jobs.map(job => (job, played_fates(game, job)))
+  tab = open_game(game)
+  for kind in [
+    told.filter(((_, fates)) => fates.any(fate => fate.contains("wither"))),
+    told.filter(((_, fates)) => fates.any(fate => fate.contains("saved"))),
+    told.filter(((job, _)) => dying.has(job.place())),
+    told.filter(((_, fates)) => fates.is_empty()),
+  ] {
+    expect not kind.is_empty()
+    for (job, fates) in kind[..min(kind.size, 4)] {
+      plan(tab, job)
+      lines = tab.texts(css(".effects li"))
+      expect lines.filter(line => line.contains("wither") or line.contains("saved")) == fates
+      expect lines
+        == lines.sorted_by(line => (not line.contains("last tip"), not line.contains("wither")))
+      tab.press_in("Close", "enter")
+    }
+  }
 }
