@@ -44,6 +44,11 @@ These are proved too:
   wood for it, and the tree allows it. It leaves the tree that its preview had, and changes no branch
   but the one that it names and those on it. A refused job costs nothing, and Undo gives back the
   game exactly as it was.
+- **Plans.** A plan has a line for every tip of the twelve that would wither with its job and not
+  without it, and for every one that would wither without it and lives with it. Each has the tip's
+  variety, branch and planned sap. No other tip is called doomed or saved, and so neither is one
+  that's cut off or grafted over. A doomed tip isn't also said to starve. The order of the lines,
+  and what the others say, are only tested.
 - **Wood.** A neighbor's twig can be grafted once in a winter, and a cutting any number of times.
   Either serves as a bridge, even once it's grafted. A twig isn't brought before its year or while
   it's on the tree, and otherwise is left out only when three others fill the basket.
@@ -107,6 +112,8 @@ people have saved, and `stet check` stops such a change until it's accepted.
   a poor join low down leaves less for every fork above it, if the branch has a rival at its fork.
   A branch with no rival loses nothing by its join, even through a bridge.
 - A graft that wouldn't take is refused with the reason, and costs neither the twig nor the day.
+- Apart from the tips that it dooms or saves, a plan goes by each variety's best-fed tip. A tip that
+  will wither with the job or without it isn't listed as doomed.
 - A twig that's left unused, or lost from the tree, is brought again. Those that came first have
   the first places in the basket.
 - The three apples that you most want are drawn from the six delicate ones for each new tree.

@@ -1,5 +1,9 @@
-// What a job would do to each variety, going by its best-fed tip.
+// What a job would do to each variety, going by its best-fed tip, and which tips it would doom or
+// save.
+import ./frame { Place }
+import ./growth
 import ./harvest { Crop, Summer }
+import ./jobs { Job }
 import ./varieties { Variety, twelve }
 
 // `before` and `after` are the variety's best-fed tip, if it has any.
@@ -8,7 +12,9 @@ pub data Change { key variety: Variety, before: Crop?, after: Crop? }
 // The gravest news comes first.
 pub table Verdict | label: Str {
   lost            | "loses its last tip"
+  doomed          | "will wither"
   stops_bearing   | "stops bearing"
+  saved           | "is saved"
   starts_bearing  | "will bear"
   starts_starving | "will starve"
   goes_hungry     | "won't bear yet"
@@ -33,7 +39,89 @@ pub fn between(before: Summer, after: Summer) -> List<Change> {
   twelve
     .map(variety => Change { variety, before: before.best(variety), after: after.best(variety) })
     .filter(change => change.before?.sap != change.after?.sap)
-    .sorted_by(change => Int(change.verdict()))
+}
+
+// A line of a plan. `tip` is the one that it's about, as the job would leave it.
+pub data Line { verdict: Verdict, variety: Variety, tip: Crop? }
+
+pub fn Line.place(self) -> Place? { @tip?.place }
+
+// What a job does to the life of one of the twelve's branches, going by what the next winter finds.
+// A branch that's cut off or grafted over is neither doomed nor saved.
+spec fn fate(job: Job, before: Summer, after: Summer, place: Place) -> Verdict? {
+  is_grafted_over = job is :graft(site, _, _) and site == place
+  if is_grafted_over or not after.tree.has(place) or after.tree.wood(place) == :plain {
+    return none
+  }
+
+  match (growth.grown(before, place), growth.grown(after, place)) {
+    (some(_), none) => :doomed
+    (none, some(_)) => :saved
+    else => none
+  }
+}
+
+fn fate_line(job: Job, before: Summer, after: Summer, tip: Crop) -> Line? {
+  claim if job.done_to(before.tree) == after.tree and after.tree.wood(tip.place) == tip.variety {
+    result == fate(job, before, after, tip.place)
+      .map(verdict => Line { verdict, variety: tip.variety, tip })
+  }
+
+  if tip.variety == :plain or (job is :graft(site, _, _) and site == tip.place) { return none }
+  withers = growth.will_wither(after, tip.place)
+  if withers == growth.will_wither(before, tip.place) { return none }
+  Line { verdict: if withers { :doomed } else { :saved }, variety: tip.variety, tip }
+}
+
+// `after` is the summer with the job done, and `before` the one without it.
+pub fn lines(job: Job, before: Summer, after: Summer) -> List<Line> {
+  // Every tip that the job would doom or save is named, and no other is called doomed or saved.
+  spec is_planned = job.done_to(before.tree) == after.tree
+  claim if is_planned {
+    every place: Place {
+      if fate(job, before, after, place) is some(verdict) {
+        any line in result { line.verdict == verdict and line.place() == place }
+      }
+    }
+  }
+
+  claim every line in result {
+    if is_planned and line.verdict is :doomed | :saved {
+      line.tip is some(tip)
+        and fate(job, before, after, tip.place) == line.verdict
+        and after.crops.has(tip)
+        and tip.variety == line.variety
+    }
+  }
+
+  // A death that the job causes is never passed off as a lean summer.
+  claim every line in result {
+    if is_planned and line.verdict == :starts_starving and line.tip is some(tip) {
+      fate(job, before, after, tip.place) != :doomed
+    }
+  }
+
+  fates = after.crops.filter_map(tip => fate_line(job, before, after, tip))
+  prove if is_planned {
+    every place: Place {
+      if fate(job, before, after, place) is some(verdict) {
+        after.crop_at(place) is some(tip)
+          and after.crops.has(tip)
+          and fates.has(Line { verdict, variety: tip.variety, tip })
+      }
+    }
+  }
+
+  news = between(before, after)
+    .map(change => Line { verdict: change.verdict(), variety: change.variety, tip: change.after })
+    .filter(line => match line.verdict {
+      :same => false
+      :starts_starving => not fates.any(it => it.verdict == :doomed and it.place() == line.place())
+      else => true
+    })
+
+  prove every line in news { line.verdict is not :doomed | :saved }
+  (fates + news).sorted_by(line => Int(line.verdict))
 }
 
 fn verdict_of(before: Size?, after: Size?) -> Verdict {

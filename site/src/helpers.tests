@@ -67,9 +67,8 @@ pub fn careless_game(seed: u32, years: Int) -> Game {
   var game = Game(Garden { seed }), dice = random.new(seed)
   for _ in 0..years {
     while game.days_left() > 0 {
-      grafts = possible_jobs(game).filter(job => {
-        job is :graft(place, _, _) and game.tree().is_tip(place)
-      })
+      grafts = possible_jobs(game)
+        .filter(job => { job is :graft(place, _, _) and game.tree().is_tip(place) })
 
       if grafts.is_empty() { break }
       expect game.work(grafts[dice.below(grafts.size)])

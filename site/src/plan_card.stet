@@ -1,7 +1,8 @@
 // A job that's planned, with what it would do, and the button that does it.
 import ./apple_view { AppleIcon }
 import ./bench
-import ./changes { Change }
+import ./changes { Change, Line }
+import ./frame
 import ./jobs { Job }
 import ./join_view { Joinery }
 import ./note_card { NoteCard }
@@ -16,7 +17,10 @@ pub view PlanCard(job: Job) {
   <NoteCard title={words.job(job)}>
     if job is :graft(place, twig, bridge) { <Joinery place={place} twig={twig} bridge={bridge}/> }
     <p class="purpose">{purpose(job, play.summer.tree)}</p>
-    <Effects changes={changes.between(play.summer, bench.summer)}/>
+    <Effects
+      lines={changes.lines(job, play.summer, bench.summer)}
+      changes={changes.between(play.summer, bench.summer)}
+    />
     if job is :graft(place, _, _) and bench.summer.crop_at(place)?.apples() == 0 {
       <p class="slight">"To feed it, you could go on to prune or tie down a branch near it."</p>
     }
@@ -41,17 +45,15 @@ fn purpose(job: Job, tree: Tree) -> Text {
   }
 }
 
-view Effects(changes: List<Change>) {
+view Effects(lines: List<Line>, changes: List<Change>) {
   slight = changes.filter(change => change.verdict() == :same)
 
   if changes.is_empty() {
     <p class="slight">"None of the twelve would gain or lose sap at its best-fed tip."</p>
   }
-  if slight.size < changes.size {
+  if not lines.is_empty() {
     <ul class="effects">
-      for change in changes {
-        if change.verdict() != :same { <Effect change={change}/> }
-      }
+      for line in lines key (line.verdict, line.variety, line.place()) { <Effect line={line}/> }
     </ul>
   }
   if not slight.is_empty() {
@@ -63,12 +65,18 @@ fn gain_in_words(change: Change) -> Text {
   "{change.variety.label}\u{a0}{if change.gain() > 0 { "+" } else { "−" }}{change.gain().abs()}"
 }
 
-view Effect(change: Change) {
-  <li data-health={(change.after?.health() else :starving).name}>
-    <AppleIcon variety={change.variety}/>
-    <span><b>{change.variety.label}</b>" {change.verdict().label} "</span>
-    if change.after is some(crop) {
-      <span class="gauge">"{crop.sap}/{crop.variety.thirst}"</span>
+view Effect(line: Line) {
+  <li data-health={(line.tip?.health() else :starving).name}>
+    <AppleIcon variety={line.variety}/>
+    <span>
+      <b>{line.variety.label}</b>
+      if line.verdict is :doomed | :saved and line.place() is some(place) {
+        " at {frame.name(place)}"
+      }
+      " {line.verdict.label} "
+    </span>
+    if line.tip is some(tip) {
+      <span class="gauge">"{tip.sap}/{tip.variety.thirst}"</span>
     }
   </li>
 }

@@ -23,6 +23,7 @@ test "a plan says that its graft will kill the tip beside it" {
   expect tab.texts(css(".effects li"))
     == ["Ladybird at A12 will wither 3/7", "Thunderhead will bear 5/5"]
   expect not tab.has_text(css(".note-card"), "starve") and tab.count(css(".slight")) == 0
+  expect tab.attribute(css(".effects li:first-child"), "data-health") == "starving"
 
   tab.click("Do it (1 day)")
   grow(tab)
