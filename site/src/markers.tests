@@ -1,5 +1,8 @@
+import random
 import test_tabs { BrowserTab, css }
-import ./page_helpers { first_winter, lean_ladybird, marker, open_game, open_phone }
+import ./game { Game }
+import ./helpers { careless_game, possible_jobs, taken_by_summer }
+import ./page_helpers { first_winter, lean_ladybird, marker, open_game, open_phone, plan }
 
 with test_tabs
 
@@ -33,4 +36,48 @@ test "a dying tip is marked on a phone too, until a plan would save it" {
   tab.tap(marker(2))
   tab.tap("Prune")
   expect marked(tab) == []
+}
+
+// The tips that are marked, to the eye and to a screen reader, are those that this game's summer
+// takes.
+fn expect_marks(tab: BrowserTab, game: Game) {
+  taken = taken_by_summer(game)
+  expect marked(tab) == taken and tab.count(css(".marker[aria-label*=wither]")) == taken.size
+  for tip in game.forecast(game.tree()).crops.filter(crop => taken.has(crop.place)) {
+    name = "{tip.variety.label} tip {frame.name(tip.place)}"
+    expect tab.name_of(marker(tip.place)).ends_with("{name}: {tip.sap} sap, starving, will wither")
+  }
+}
+
+test "whatever is in hand, the marked tips are just those that the summer takes" {
+  set_time_limit(120s)
+
+  // In the first of these a Plain tip is dying, whose marker is offered to every twig.
+  (seed, years) = each((2, 8), (18, 8), (21, 4))
+  game = careless_game(u32(seed), years)
+  dying = taken_by_summer(game)
+  expect dying.any(place => game.tree().wood(place) == :plain) == (seed == 2)
+  tab = open_game(game)
+  expect_marks(tab, game)
+
+  var jobs = possible_jobs(game), dice = random.new(1)
+  dice.shuffle(edit jobs)
+  outcomes = jobs.map(job => {
+    var worked = copy game
+    expect worked.work(job)
+    (job, worked)
+  })
+
+  for changes_marks in [true, false] {
+    kind = outcomes.filter(((_, worked)) => (taken_by_summer(worked) != dying) == changes_marks)
+    for (job, worked) in kind[..4] {
+      plan(tab, job)
+      expect_marks(tab, worked)
+
+      // After a graft's plan, this leaves its twig in hand.
+      tab.press_in("Never mind", "enter")
+      expect_marks(tab, game)
+      tab.press("escape")
+    }
+  }
 }
