@@ -19,10 +19,11 @@ Each winter the neighbors bring up to three twigs, and you have four fine days. 
   knit, a short *bridge* of a third variety goes between them.
 - **Prune** a branch, or **tie down** a tip, to send its sap elsewhere. Choose the branch first.
 
-The numbers on the tree are next summer's sap, and they're exact. Every job shows what it would do
-before you do it, and can be undone until the winter ends. If you're stuck, ask a neighbor, who looks
-only one job ahead. Then let the tree grow. Each autumn brings a labeled harvest, and a drawing for
-the album that you can save as an SVG file. The almanac explains the rest.
+The numbers on the tree are next summer's sap, and they're exact. A tip that will wither is crossed
+out in black. Every job shows what it would do before you do it, including which tips of the twelve
+it would doom or save, and can be undone until the winter ends. If you're stuck, ask a neighbor, who
+looks only one job ahead. Then let the tree grow. Each autumn brings a labeled harvest, and a drawing
+for the album that you can save as an SVG file. The almanac explains the rest.
 
 The game is kept in your browser from your first move on, and its tabs share it. A move is made only
 on the game that you saw. If another tab has changed that meanwhile, the page says so and catches up.
@@ -57,7 +58,8 @@ These are proved too:
   some page bore it.
 - **The next winter** finds the tree as that summer leaves it. A tip withers just when it starves
   for the second summer running, and a branch sprouts just as "What was decided" says below. A tip
-  that bore is never lost to a summer.
+  that bore is never lost to a summer. The tips that are forecast to wither are exactly those that
+  the summer takes. That the page marks those tips is only tested.
 - **The end.** The game is won just when all twelve bear in one autumn. Another winter can begin
   unless it's won or that was the twelfth.
 - **Starting again.** No handler starts a new tree unless it found the game that it means to replace
@@ -114,6 +116,8 @@ people have saved, and `stet check` stops such a change until it's accepted.
 - A graft that wouldn't take is refused with the reason, and costs neither the twig nor the day.
 - Apart from the tips that it dooms or saves, a plan goes by each variety's best-fed tip. A tip that
   will wither with the job or without it isn't listed as doomed.
+- A dying tip stays crossed out while its place is offered to a twig, though the number there is
+  then the twig's. A screen reader hears both.
 - A twig that's left unused, or lost from the tree, is brought again. Those that came first have
   the first places in the basket.
 - The three apples that you most want are drawn from the six delicate ones for each new tree.

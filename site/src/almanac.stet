@@ -46,6 +46,7 @@ view Lessons() {
     <p>
       "Only tips bear. A tip with less than half the sap for an apple is "<b>"starving"</b>
       ", and withers after two such summers in a row. "
+      "In winter, a tip that will wither in the coming summer is "<b>"crossed out in black"</b>". "
       "A well-fed branch sprouts, and the more vigorous it is, the sooner. The roots spread every year."
     </p>
   </section>

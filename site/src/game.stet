@@ -1,5 +1,6 @@
 // One game, from the first winter to the last autumn.
 import json { Json }
+import ./frame { Place }
 import ./garden { Garden, Year, last_year }
 import ./growth
 import ./harvest { Summer }
@@ -171,6 +172,14 @@ pub fn Game.ripen(edit self) {
   // The next winter finds the tree as that summer leaves it, with none of its days used.
   claim if old @is_winter {
     @tree() == growth.after((old self).forecast(old @tree())) and @days.is_empty()
+  }
+
+  // The branches that it takes are just those that the winter's forecast said would wither.
+  claim if old @is_winter {
+    every place: Place {
+      growth.will_wither((old self).forecast(old @tree()), place)
+        == ((old @tree()).has(place) and not @tree().has(place))
+    }
   }
 
   claim not @is_winter and @year() == old @year() and @garden == old @garden

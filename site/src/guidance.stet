@@ -29,7 +29,8 @@ pub view Key() {
   <div class="key">
     <p>
       <span data-health="hungry">"5/7"</span>
-      " means that a tip will get 5 sap, and that one apple takes 7."
+      " means that a tip will get 5 sap, and that one apple takes 7. "
+      "A tip that's crossed out in black will wither."
     </p>
     <p>
       <span data-health="fruiting">"bears"</span>" "<span data-health="hungry">"hungry"</span>" "

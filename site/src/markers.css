@@ -24,6 +24,10 @@
 .gauge text { fill: var(--health-ink); font-size: 17px }
 .gauge tspan { font-size: 13px; font-weight: 400 }
 
+/* A tip that will wither is crossed out, behind its number. */
+.withering { stroke: var(--ink); stroke-width: 8; stroke-linecap: round }
+.withering + .gauge rect { stroke: var(--ink); stroke-width: 3 }
+
 .ghost { fill: #ffffff60; stroke: var(--apple-red); stroke-width: 1.5; stroke-dasharray: 5 4 }
 .bud { fill: none; stroke: #7d6a58; stroke-width: 2; stroke-dasharray: 3 5 }
 
@@ -40,4 +44,5 @@
   .gauge, .fork { scale: 1.6 }
   .gauge rect { x: -15px; width: 30px }
   .gauge tspan { display: none }
+  .withering { scale: 1.25; stroke-width: 11 }
 }

@@ -2,6 +2,7 @@
 import ./bench
 import ./curves { Point }
 import ./frame { Place }
+import ./growth
 import ./harvest { Crop, Summer }
 import ./limbs
 import ./offers { Offer }
@@ -47,8 +48,13 @@ pub view Markers(summer: Summer) {
     <Marker
       place={place}
       at={limbs.curve_of(place, is_tied: summer.tree.branches[place]?.is_tied == true).end}
-      label={if offer is some(it) { words.offer(it) } else { words.forecast(summer, place) }}
+      label={
+        if offer is some(it) { words.offer(summer, it) } else { words.forecast(summer, place) }
+      }
     >
+      if growth.will_wither(summer, place) {
+        <path class="withering" d="M-20-20L20 20M20-20L-20 20"/>
+      }
       if offer is some(it) {
         <OfferGauge offer={it}/>
       } else if summer.crop_at(place) is some(crop) {

@@ -81,3 +81,10 @@ test "whatever is in hand, the marked tips are just those that the summer takes"
     }
   }
 }
+
+test "the key and the almanac explain the mark" {
+  tab = open_game(lean_ladybird(4))
+  expect tab.has_text(css(".key"), "A tip that's crossed out in black will wither.")
+  tab.click("Almanac")
+  expect tab.has_text(css(".lessons"), "will wither in the coming summer is crossed out in black.")
+}

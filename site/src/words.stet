@@ -1,5 +1,6 @@
 // How the page describes branches and jobs.
 import ./frame { Place, trunk }
+import ./growth
 import ./harvest { Crop, Summer }
 import ./jobs { Job }
 import ./joins { are_kin }
@@ -35,12 +36,15 @@ pub fn crop(crop: Crop) -> Text {
 // As in "Satchel tip A12: 11 sap, 2 apples".
 pub fn forecast(summer: Summer, place: Place) -> Text {
   detail = summer.crop_at(place).map(crop) else "{summer.flow.units[place]} sap"
-  "{branch(summer.tree, place)}: {detail}"
+  warning = if growth.will_wither(summer, place) { ", will wither" } else { "" }
+  "{branch(summer.tree, place)}: {detail}{warning}"
 }
 
-// As in "Graft at B21: 6 sap, hungry".
-pub fn offer(offer: Offer) -> Text {
-  "Graft at {frame.name(offer.place)}: {offer.crop.map(crop) else "won't take"}"
+// As in "Graft at B21: 6 sap, hungry". If the tip that's there now will wither, that's said too.
+pub fn offer(summer: Summer, offer: Offer) -> Text {
+  graft = "Graft at {frame.name(offer.place)}: {offer.crop.map(crop) else "won't take"}"
+  if not growth.will_wither(summer, offer.place) { return graft }
+  "{graft}. Now {forecast(summer, offer.place)}"
 }
 
 pub fn job(job: Job) -> Text {
