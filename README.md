@@ -118,6 +118,7 @@ people have saved, and `stet check` stops such a change until it's accepted.
   will wither with the job or without it isn't listed as doomed.
 - A dying tip stays crossed out while its place is offered to a twig, though the number there is
   then the twig's. A screen reader hears both.
+- A branch that the keyboard reaches is brought toward the middle of the frame, at the same zoom.
 - A twig that's left unused, or lost from the tree, is brought again. Those that came first have
   the first places in the basket.
 - The three apples that you most want are drawn from the six delicate ones for each new tree.

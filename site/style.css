@@ -41,6 +41,10 @@ h1, h2, h3 { font-family: var(--font-heading) }
 }
 
 .scene { border-radius: 10px; overflow: hidden; box-shadow: 0 0 0 1px var(--rule) }
+
+/* The view jumps to a branch that the keyboard reaches, so that the window can scroll to where it ends up. */
+.scene:has(.marker:focus-visible) div { transition: none }
+
 .picture { display: block; width: 100% }
 .backyard * { transition: fill 0.9s }
 .canopy, .blossom, .fruit { animation: appear 0.8s ease-out }

@@ -9,7 +9,8 @@ import ./offers { Offer }
 import ./play
 import ./words
 
-pub view Markers(summer: Summer) {
+// `on.reach` gets the point of a marker that the keyboard has come to.
+pub view Markers(summer: Summer, on.reach: Point) {
   live branches = limbs.limbs_of(summer.tree)
   live offered = if bench.hand is :holding(twig) { offers.for_twig(play.current, twig) } else { [] }
 
@@ -47,6 +48,7 @@ pub view Markers(summer: Summer) {
     if offer is none and not summer.tree.has(place) { continue }
     <Marker
       place={place}
+      on.reach={on.reach(value)}
       at={limbs.curve_of(place, is_tied: summer.tree.branches[place]?.is_tied == true).end}
       label={
         if offer is some(it) { words.offer(summer, it) } else { words.forecast(summer, place) }
@@ -68,8 +70,9 @@ pub view Markers(summer: Summer) {
 
 // It takes its keys as a real button does: Enter once, and Space as it's let go. A plan moves the
 // focus to "Do it", which mustn't get the rest of the same press.
-view Marker(place: Place, at: Point, label: Str, children: view()) {
+view Marker(place: Place, at: Point, label: Str, children: view(), on.reach: Point) {
   <g
+    id="marker-{place}"
     class="marker"
     data-place={place}
     transform="translate({at.svg()})"
@@ -78,6 +81,12 @@ view Marker(place: Place, at: Point, label: Str, children: view()) {
     aria-label={label}
     data-tip={label}
     aria-pressed={bench.chosen_place == place}
+    on.focus={
+      // A pointer gives the focus too, and what it's pressing mustn't move.
+      if Window.find(".marker:focus-visible", "id").is_empty() { return }
+      on.reach(at)
+      Window.scroll_into_view("marker-{place}")
+    }
     on.click={bench.touch(place)}
     on.keydown.enter.prevent={if not event.repeat { bench.touch(place) }}
     on.keydown.space.prevent={}

@@ -1,11 +1,21 @@
 // The whole drawing of the tree in its backyard.
 import ./backyard { Backyard }
+import ./curves { Point }
 import ./foliage { Blossom, Canopy, Fruit }
 import ./harvest { Summer }
 import ./limbs
 import ./looks { Season, look_of }
 import ./tags { Tag, tag_height }
 import ./wood_view { Wood }
+
+// The picture's top left corner, and its width and height.
+const corner = Point(-520.0, -720.0)
+const extent = Point(1040.0, 780.0)
+
+// How far across and down the picture a point is, from 0 to 1.
+pub fn share_of(point: Point) -> Point {
+  Point((point.x - corner.x) / extent.x, (point.y - corner.y) / extent.y)
+}
 
 // `children` are drawn on top, in the same coordinates.
 pub view Picture(summer: Summer, season: Season, children: view(), has_tags: Bool = true, ...svg) {
@@ -14,7 +24,7 @@ pub view Picture(summer: Summer, season: Season, children: view(), has_tags: Boo
 
   <svg
     class="picture"
-    viewBox="-520 -720 1040 780"
+    viewBox="{corner.x} {corner.y} {extent.x} {extent.y}"
     font-family="Georgia, 'Liberation Serif', serif"
     ...
   >
