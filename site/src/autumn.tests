@@ -3,6 +3,7 @@ import ./advice
 import ./helpers
 import ./page_helpers {
   end_winter, first_winter, graft, grow, is_in_sight, marker, open_game, open_phone,
+  outline_of_focus,
 }
 
 with test_tabs
@@ -75,4 +76,10 @@ test "a phone opens the harvest at its first taste" {
   tab = open_phone(game, 360)
   grow(tab)
   expect is_in_sight(tab, css(".crate .first"))
+}
+
+test "the harvest shows a ring when it has the keyboard's focus" {
+  tab = open_game(helpers.advised_game(1, 2))
+  tab.press_in("On to winter", "shift+tab")
+  expect tab.is_focused(css(".leaf")) and outline_of_focus(tab) == "2px solid var(--ink)"
 }

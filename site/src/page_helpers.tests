@@ -78,3 +78,20 @@ pub fn plan(tab: BrowserTab, job: Job) {
 
   for step in steps { tab.press_in(step, "enter") }
 }
+
+const style_sheet: [u8] = embed "../style.css"
+
+// A test can't see a ring. So this finds the outline that the page's own style sheet last sets for
+// the focused element, which is none where the look's ring is left alone.
+pub fn outline_of_focus(tab: BrowserTab) -> Text? {
+  sheet = style_sheet.utf8_lossy()
+  var outline: Text? = none
+  for rule in sheet.split('}') {
+    (head, some(body)) = rule.cut('{') else continue
+    (_, some(rest)) = body.cut_text("outline: ") else continue
+    selector = (head.cut_text("*/").1 else head).trim()
+    if tab.count(css(":is({selector}):focus")) > 0 { outline = rest.cut(';').0.trim() }
+  }
+
+  outline
+}
