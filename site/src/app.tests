@@ -2,7 +2,9 @@ import random
 import test_tabs { BrowserTab, css, open_tab, wait }
 import ./frame
 import ./helpers
-import ./page_helpers { end_winter, first_winter, grow, is_in_sight, marker, open_game, open_phone }
+import ./page_helpers {
+  end_winter, first_winter, grow, is_in_sight, marker, open_game, open_phone, outline_of_focus,
+}
 
 with test_tabs
 
@@ -142,4 +144,17 @@ test "a keyboard can reach every tooltip" {
   }
 
   expect tab.count(css("[data-tip]")) > 0
+}
+
+test "the page's style sheet takes the ring from nothing that Tab reaches" {
+  set_time_limit(120s)
+
+  tab = open_game(helpers.advised_game(1, 1))
+  for control in ["Album", "Almanac", "Backyard", "On to winter", "Ask a neighbor"] {
+    tab.click(control)
+    for _ in 0..tab.count(css("button, select, [tabindex]")) {
+      tab.press("tab")
+      expect outline_of_focus(tab) != "none"
+    }
+  }
 }
