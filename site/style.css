@@ -77,6 +77,7 @@ h1, h2, h3 { font-family: var(--font-heading) }
 .weather { color: var(--faded-ink) }
 
 .leaf { flex: 1; display: grid; align-content: start; gap: 0.9rem; padding: 0.8rem 1rem; overflow-y: auto; outline: none }
+.leaf[tabindex="0"]:focus-visible { outline: 2px solid var(--ink); outline-offset: -4px }
 
 .passing { margin-top: 4rem; color: var(--faded-ink); font: italic 1.2rem var(--font-heading); text-align: center }
 
