@@ -21,6 +21,9 @@ pub live hand: Hand = match @wanted {
   else => :empty
 }
 
+// Nothing is kept that isn't on show, so nothing can come back by itself.
+tested claim @wanted == @hand and (play.current.is_winter or @hand == :empty)
+
 pub live chosen_place: Place? = match @hand {
   :looking(place) => place
   :planning(job) => job.place()
