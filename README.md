@@ -27,6 +27,7 @@ for the album that you can save as an SVG file. The almanac explains the rest.
 
 The game is kept in your browser from your first move on, and its tabs share it. A move is made only
 on the game that you saw. If another tab has changed that meanwhile, the page says so and catches up.
+A plan or a card that another tab's move closes stays closed, and a twig that it takes stays put down.
 
 ## The rules that it keeps
 
@@ -99,7 +100,8 @@ people have saved, and `stet check` stops such a change until it's accepted.
 - All that the page shows, and the rest of what it does. The proofs stop at the values that it's
   drawn from. One test sets each branch's card beside the numbers on the tree, one plays the same
   game by mouse and by keyboard, and two measure the page on phones and tablets.
-- That a move is refused when another tab has changed the game, and that spring always ends.
+- That a move is refused when another tab has changed the game, that what has closed stays closed,
+  and that spring always ends.
 - That the game can be won. Following the advice wins at least nine of twelve sample gardens.
   With today's numbers, a search outside this project found a win for each of the million gardens
   that the page can deal, and `Game` accepted them all. No test repeats that search.

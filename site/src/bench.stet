@@ -15,10 +15,16 @@ var wanted = Hand.empty
 // The game can change under the gardener's hand, as from another tab, so this keeps only what still
 // makes sense.
 pub live hand: Hand = match @wanted {
-  :looking(place) if play.summer.tree.has(place) => @wanted
+  :looking(place) if play.current.is_winter and play.summer.tree.has(place) => @wanted
   :holding(twig) if play.current.days_left() > 0 and play.current.twigs().has(twig) => @wanted
   :planning(job) if play.current.try_out(job) is not none => @wanted
   else => :empty
+}
+
+task forget_what_closed {
+  run while @wanted != @hand
+
+  put_down()
 }
 
 // Nothing is kept that isn't on show, so nothing can come back by itself.
