@@ -180,3 +180,13 @@ test "a phone opens a plan at its gravest news" {
   tab.tap(marker(1))
   expect is_in_sight(tab, css(".effects li", text: "Bellringer loses its last tip"))
 }
+
+test "with only the trunk left, there's nowhere to graft a twig" {
+  var game = first_winter()
+  for place in [1, 2, 3] { expect game.work(:prune(place)) }
+  tab = open_game(game)
+  tab.click("Pick up Satchel")
+  expect tab.texts(css(".note-card p")) == ["There's nowhere to graft it."]
+  tab.click(marker(0))
+  expect tab.is_visible("The trunk stays as it is.")
+}
