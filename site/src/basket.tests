@@ -3,6 +3,7 @@ import ./game { Game }
 import ./helpers
 import ./looks
 import ./page_helpers { first_winter, graft, is_in_sight, marker, open_game, open_phone }
+import ./jobs
 
 with test_tabs
 
@@ -189,4 +190,27 @@ test "with only the trunk left, there's nowhere to graft a twig" {
   expect tab.texts(css(".note-card p")) == ["There's nowhere to graft it."]
   tab.click(marker(0))
   expect tab.is_visible("The trunk stays as it is.")
+}
+
+test "a twig's card speaks of dashed markers just when there are some" {
+  // The tree is cut back to one limb, which is then kept, cut off or grafted over.
+  var game = second_winter()
+  expect game.work(:prune(2)) and game.work(:prune(3))
+  expect game.work(
+    each(
+      jobs.Job.tie(5),
+      :prune(5),
+      :prune(1),
+      :graft(1, :ladybird, none),
+      :graft(1, :satchel, none),
+    )
+  )
+
+  tab = open_game(game)
+  tab.click(each("Take a cutting of Satchel", "Pick up Moonglass"))
+  is_any_offered = tab.count(css(".offer")) > 0
+  expect tab.has_text(css(".note-card"), "dashed") == is_any_offered
+  expect tab.has_text(css(".note-card"), "nowhere to graft it") == not is_any_offered
+  expect tab.has_text(css(".note-card"), "You can still choose")
+    == (not is_any_offered and game.tree().has(1))
 }
