@@ -121,6 +121,8 @@ people have saved, and `stet check` stops such a change until it's accepted.
 - A dying tip stays crossed out while its place is offered to a twig, though the number there is
   then the twig's. A screen reader hears both.
 - A branch that the keyboard reaches is brought toward the middle of the frame, at the same zoom.
+- When no place is offered for a twig, its card says that there's nowhere to graft it. If there's
+  still a branch, such as a variety's last tip, the card adds that it can be replaced.
 - A twig that's left unused, or lost from the tree, is brought again. Those that came first have
   the first places in the basket.
 - The three apples that you most want are drawn from the six delicate ones for each new tree.

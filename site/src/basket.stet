@@ -2,10 +2,12 @@
 import icons { Icon }
 import ./apple_view { AppleIcon }
 import ./bench
+import ./frame
 import ./game { Game }
 import ./joins
 import ./lore
 import ./note_card { NoteCard }
+import ./play
 import ./varieties { Variety }
 import ./words
 
@@ -88,7 +90,13 @@ pub view TwigCard(twig: Variety) {
       </span>
     </div>
     <p>
-      "Choose a branch on the tree. Each dashed marker shows the sap that the twig would get there, and green means an apple."
+      if not bench.offered.is_empty() {
+        "Choose a branch on the tree. Each dashed marker shows the sap that the twig would get there, and green means an apple."
+      } else if play.summer.tree.is_fork(frame.trunk) {
+        "There's nowhere to graft it without losing an earlier graft. You can still choose a branch to replace."
+      } else {
+        "There's nowhere to graft it."
+      }
     </p>
     if not joins.are_compatible(:plain, twig) {
       <p>"It won't take on plain wood, so a short bridge of a third variety goes in between."</p>

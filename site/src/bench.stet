@@ -3,6 +3,7 @@ import widgets/toasts
 import ./advice
 import ./frame { Place }
 import ./jobs { Job }
+import ./offers
 import ./play
 import ./varieties { Variety }
 import ./words
@@ -41,6 +42,9 @@ pub live twig: Variety? = match @hand {
   :holding(twig) | :planning(:graft(_, twig, _)) => twig
   else => none
 }
+
+// The places that are held out to a twig, until one is chosen.
+pub live offered = if @hand is :holding(twig) { offers.for_twig(play.current, twig) } else { [] }
 
 // The summer that the tree would have, with the planned job done.
 pub live summer = if @hand is :planning(job) and play.current.try_out(job) is some(tree) {

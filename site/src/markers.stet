@@ -12,13 +12,12 @@ import ./words
 // `on.reach` gets the point of a marker that the keyboard has come to.
 pub view Markers(summer: Summer, on.reach: Point) {
   live branches = limbs.limbs_of(summer.tree)
-  live offered = if bench.hand is :holding(twig) { offers.for_twig(play.current, twig) } else { [] }
 
   // What a planned job would take off is left as a ghost.
   for limb in limbs.limbs_of(play.summer.tree) {
     if not summer.tree.has(limb.place) { <path class="ghost" d={limb.strip(0.0, 1.0)}/> }
   }
-  for offer in @offered {
+  for offer in bench.offered {
     if not summer.tree.has(offer.place) {
       <path class="bud" d={limbs.curve_of(offer.place).svg()}/>
     }
@@ -44,7 +43,7 @@ pub view Markers(summer: Summer, on.reach: Point) {
     />
   }
   for place in 0..frame.place_count {
-    offer = @offered.first_where(it => it.place == place)
+    offer = bench.offered.first_where(it => it.place == place)
     if offer is none and not summer.tree.has(place) { continue }
     <Marker
       place={place}

@@ -59,6 +59,7 @@ pub fn job(job: Job) -> Text {
 
 // Why a twig can't go in a place.
 pub fn refusal(tree: Tree, place: Place, twig: Variety) -> Text {
+  if tree.is_tip(trunk) { return "The trunk stays as it is." }
   stock = tree.stock(place) else return "The trunk stays as it is. Choose a branch."
   if tree.wood(place) == twig { return "That's {twig.label} already." }
   bridges = Family.all.filter(it => are_kin(stock.family, it) and are_kin(it, twig.family))
