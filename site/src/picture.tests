@@ -1,0 +1,24 @@
+import test_tabs { css }
+import ./game { Game }
+import ./helpers
+import ./page_helpers { marker, open_game }
+
+with test_tabs
+
+// In an SVG, what comes later is drawn on top.
+const over_a_tag = ":is(.name-tag ~ *, .name-tag ~ * *)"
+
+fn fifth_winter() -> Game {
+  var game = helpers.advised_game(7, 4)
+  game.begin_winter()
+  game
+}
+
+test "the outline of a limb that would come off passes under Foxcoat's tag" {
+  tab = open_game(fifth_winter())
+  tab.click(marker(2))
+  tab.click("Prune")
+  tag = tab.bounding_box(css(".name-tag", text: "Foxcoat"))
+  expect tab.bounding_boxes(css("path.ghost")).any(outline => outline.overlaps(tag))
+  expect tab.count(css("path.ghost{over_a_tag}")) == 0
+}
