@@ -22,3 +22,14 @@ test "the outline of a limb that would come off passes under Foxcoat's tag" {
   expect tab.bounding_boxes(css("path.ghost")).any(outline => outline.overlaps(tag))
   expect tab.count(css("path.ghost{over_a_tag}")) == 0
 }
+
+// A branch's reach is invisible, and the tags are placed clear of the markers.
+test "whatever is in hand, only the branches' buttons are drawn over the tags" {
+  tab = open_game(fifth_winter())
+  for step in [marker(2), "Prune", "Do it (1 day)", "Take a cutting of Foxcoat", marker(1)] {
+    tab.press_in(step, "enter")
+    expect tab.count(css(".marker{over_a_tag}")) > 0
+    expect tab.count(css("{over_a_tag}:not(.name-tag, .name-tag *, .marker, .marker *, .reach)"))
+      == 0
+  }
+}
