@@ -9,10 +9,8 @@ import ./offers { Offer }
 import ./play
 import ./words
 
-// `on.reach` gets the point of a marker that the keyboard has come to.
-pub view Markers(summer: Summer, on.reach: Point) {
-  live branches = limbs.limbs_of(summer.tree)
-
+// These lines go on the wood, and under the name tags.
+pub view Tracery(summer: Summer) {
   // What a planned job would take off is left as a ghost.
   for limb in limbs.limbs_of(play.summer.tree) {
     if not summer.tree.has(limb.place) { <path class="ghost" d={limb.strip(0.0, 1.0)}/> }
@@ -25,16 +23,19 @@ pub view Markers(summer: Summer, on.reach: Point) {
 
   // The sap runs for a while after each change, and then rests, to spare the battery.
   <g class="sap" key={summer.flow.units.map(units => "{units}").join(" ")}>
-    for limb in @branches {
+    for limb in limbs.limbs_of(summer.tree) {
       units = summer.flow.units[limb.place]
       if units > 0 {
         <path d={limb.curve.svg()} stroke-width={1.2 + F64(units).sqrt() * 0.8}/>
       }
     }
   </g>
+}
 
+// `on.reach` gets the point of a marker that the keyboard has come to.
+pub view Markers(summer: Summer, on.reach: Point) {
   // A branch can be clicked anywhere along it. These go first, so that they cover no marker.
-  for limb in @branches {
+  for limb in limbs.limbs_of(summer.tree) {
     <path
       class="reach"
       role="presentation"

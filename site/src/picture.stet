@@ -17,8 +17,15 @@ pub fn share_of(point: Point) -> Point {
   Point((point.x - corner.x) / extent.x, (point.y - corner.y) / extent.y)
 }
 
-// `children` are drawn on top, in the same coordinates.
-pub view Picture(summer: Summer, season: Season, children: view(), has_tags: Bool = true, ...svg) {
+// `children` are drawn on top, and `under_tags` just over the wood, in the same coordinates.
+pub view Picture(
+  summer: Summer,
+  season: Season,
+  children: view(),
+  under_tags: view(),
+  has_tags: Bool = true,
+  ...svg,
+) {
   live branches = limbs.limbs_of(summer.tree)
   live name_tags = if has_tags { tags.tags_for(@branches, summer) } else { [] }
 
@@ -33,6 +40,7 @@ pub view Picture(summer: Summer, season: Season, children: view(), has_tags: Boo
       <Canopy limbs={@branches} summer={summer} season={season}/>
     }
     <Wood limbs={@branches}/>
+    under_tags()
     if season == :spring { <Blossom limbs={@branches}/> }
     for tag in @name_tags {
       <path d="M{tag.knot.svg()}L{tag.area.center.svg()}" stroke="#5d4a2f" stroke-width="1.3"/>

@@ -2,7 +2,7 @@
 import extra/zoomable { Zoom, Zoomable }
 import ./bench
 import ./curves { Point }
-import ./markers { Markers }
+import ./markers { Markers, Tracery }
 import ./picture { Picture }
 import ./play
 
@@ -24,6 +24,9 @@ pub view Scene() {
         role="group"
         aria-label="The tree in the {play.season.name} of year {play.current.year()}"
       >
+        view under_tags() {
+          if play.season == :winter { <Tracery summer={bench.summer}/> }
+        }
         if play.season == :winter {
           <Markers summer={bench.summer} on.reach={look_at(value)}/>
         }
