@@ -27,7 +27,7 @@ for the album that you can save as an SVG file. The almanac explains the rest.
 
 The game is kept in your browser from your first move on, and its tabs share it. A move is made only
 on the game that you saw. If another tab has changed that meanwhile, the page says so and catches up.
-A plan or a card that another tab's move closes stays closed, and a twig that it takes stays put down.
+If that closes a plan or a card, or takes a twig from your hand, it doesn't come back by itself.
 
 ## The rules that it keeps
 
@@ -100,6 +100,9 @@ people have saved, and `stet check` stops such a change until it's accepted.
 - All that the page shows, and the rest of what it does. The proofs stop at the values that it's
   drawn from. One test sets each branch's card beside the numbers on the tree, one plays the same
   game by mouse and by keyboard, and two measure the page on phones and tablets.
+- That the page's plans and marks agree with summers that are really played, on sample trees.
+- That Tab brings each branch into sight. The focus ring is tested by the style sheet's rules, and
+  that outlines pass under name tags by the order of drawing. Neither test sees pixels.
 - That a move is refused when another tab has changed the game, that what has closed stays closed,
   and that spring always ends.
 - That the game can be won. Following the advice wins at least nine of twelve sample gardens.
@@ -136,8 +139,8 @@ people have saved, and `stet check` stops such a change until it's accepted.
 
 It's all in site/src. The rules have no vars or views: `varieties`, `joins`, `frame`, `tree`, `sap`,
 `harvest`, `growth`, `jobs`, `garden` and `game`, each of which builds on those before it. `referee`
-says what could have happened in a game, for `game`'s claims. `play` keeps the game and `bench` what
-you have in hand. `picture` draws the tree, and `app` is the page.
+says what could have happened in a game, for `game`'s claims, and `changes` what a plan says. `play`
+keeps the game and `bench` what you have in hand. `picture` draws the tree, and `app` is the page.
 
 The page uses Stet's look, icons, tabs, dialog, toasts, tooltips and extra/zoomable. It leaves three
 parts that might have fitted:
