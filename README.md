@@ -21,9 +21,25 @@ Each winter the neighbors bring up to three twigs, and you have four fine days. 
 
 The numbers on the tree are next summer's sap, and they're exact. A tip that will wither is crossed
 out in black. Every job shows what it would do before you do it, including which tips of the twelve
-it would doom or save, and can be undone until the winter ends. If you're stuck, ask a neighbor, who
+it would doom or save, and can be undone until the winter ends. While a plan or a branch's card is
+open, the tree shows the name of each branch that it mentions. If you're stuck, ask a neighbor, who
 looks only one job ahead. Then let the tree grow. Each autumn brings a labeled harvest, and a drawing
 for the album that you can save as an SVG file. The almanac explains the rest.
+
+**Requests.** Each winter the neighbors ask for two of the twelve that grow on the tree as the winter
+finds it, or for fewer if fewer grow there. Those never asked for come first, then those asked for
+longest ago, and ties go by the shelf's order. They want one apple more than the tree would bear if
+left alone, and that number stays all winter. A plan says which requests it would fill or spoil. One
+that the harvest fills earns a favor, and one that it misses costs nothing. Six win a ribbon.
+
+**Favors** keep from year to year. In winter, each of these costs one, and takes no day:
+
+- **A helping hand** gives this winter a fifth day. You can buy one a winter.
+- **Compost** makes the roots give 12 more sap, this summer only. You can buy two loads a winter.
+- **Advice,** after the winter's first suggestion. Asking again is free while the tree and its sap
+  are as they were at the last suggestion, and hearing that no job would help uses up nothing.
+
+Undo takes back the latest job, hand or load, with any favor that it cost. Advice is never given back.
 
 The game is kept in your browser from your first move on, and its tabs share it. A move is made only
 on the game that you saw. If another tab has changed that meanwhile, the page says so and catches up.
@@ -128,6 +144,14 @@ people have saved, and `stet check` stops such a change until it's accepted.
   still a branch, such as a variety's last tip, the card adds that it can be replaced.
 - A twig that's left unused, or lost from the tree, is brought again. Those that came first have
   the first places in the basket.
+- A variety grows on the tree, and so can be asked for, if any branch is its wood, even one that has
+  forked. A bridge doesn't count. It's the same rule as for cuttings.
+- "Left alone" means with no job and no compost.
+- A suggestion is saved, even a free one. So it counts as a move, and "New tree" asks first after it.
+- Advice can't be asked for with no day left, or when it would cost a favor that you lack, even if
+  the answer would be that no job helps.
+- On a phone the name tags are larger. A marker there has room for the tip's sap alone, and the key
+  says so. A drawing that's saved from a phone is the same as any other.
 - The three apples that you most want are drawn from the six delicate ones for each new tree.
 - The game ends when all twelve bear together, or with the twelfth autumn.
 - The album needn't be proof against editing by hand, beyond what's checked when a game is read.
