@@ -6,6 +6,7 @@ import ./growth
 import ./harvest { Summer }
 import ./jobs { Job }
 import ./referee
+import ./requests { Request }
 import ./tree { Tree }
 import ./varieties { Variety, twelve }
 
@@ -70,6 +71,9 @@ pub fn Game.days_left(self) -> Size {
 
 // The summer that a tree would have this year. Nothing is left to chance, so this is exact.
 pub fn Game.forecast(self, tree: Tree) -> Summer { harvest.summer(tree, @garden.root_sap(@year())) }
+
+// This year's requests, which stand from the start of its winter until its harvest.
+pub fn Game.requests(self) -> List<Request> { requests.after(@garden, @album[..@year() - 1]) }
 
 pub fn Game.gifts(self) -> List<Variety> { @garden.gifts(@year(), @untended) }
 

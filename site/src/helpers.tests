@@ -99,3 +99,29 @@ pub fn taken_by_summer(game: Game) -> List<Int> {
   played.ripen()
   places_of(game.tree()).filter(place => not played.tree().has(place))
 }
+
+// Does these jobs, lets the tree grow, and goes on to the next winter.
+pub fn play_year(edit game: Game, jobs: [Job]) {
+  for job in jobs { expect game.work(job) }
+  game.ripen()
+  game.begin_winter()
+}
+
+// Ladybird is at A12, Satchel at B21 and Lamplighter at C11.
+pub fn second_winter() -> Game {
+  var game = Game(Garden { seed: 1 })
+  play_year(edit game, [
+    :graft(11, :ladybird, none), :graft(16, :satchel, none), :graft(18, :lamplighter, none),
+  ])
+  game
+}
+
+// Pruning A11 and C12 filled both of the second winter's requests.
+pub fn third_winter() -> Game {
+  var game = second_winter()
+  play_year(edit game, [:prune(10), :prune(19)])
+  game
+}
+
+// This was saved before there were requests, after six years of following advice with seed 7.
+pub const seventh_winter: Str = embed "golden/seventh_winter.json"
