@@ -1,9 +1,10 @@
 // What a job would do to each variety, going by its best-fed tip, and which tips it would doom or
-// save.
+// save, and which requests it would fill or spoil.
 import ./frame { Place }
 import ./growth
 import ./harvest { Crop, Summer }
 import ./jobs { Job }
+import ./requests { Request }
 import ./varieties { Variety, twelve }
 
 // `before` and `after` are the variety's best-fed tip, if it has any.
@@ -122,6 +123,11 @@ pub fn lines(job: Job, before: Summer, after: Summer) -> List<Line> {
 
   prove every line in news { line.verdict is not :doomed | :saved }
   (fates + news).sorted_by(line => Int(line.verdict))
+}
+
+// The requests that are filled in one of these summers and not in the other.
+pub fn swayed(requests: [Request], before: Summer, after: Summer) -> List<Request> {
+  requests.filter(request => request.is_filled_by(before) != request.is_filled_by(after))
 }
 
 fn verdict_of(before: Size?, after: Size?) -> Verdict {

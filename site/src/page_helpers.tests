@@ -95,3 +95,11 @@ pub fn outline_of_focus(tab: BrowserTab) -> Text? {
 
   outline
 }
+
+pub fn do_job(tab: BrowserTab, job: Job) {
+  plan(tab, job)
+  tab.press_in("Do it (1 day)", "enter")
+}
+
+// As in "Ladybird for the Okafor twins 0 of 1 will fall short".
+pub fn requests_shown(tab: BrowserTab) -> List<Text> { tab.texts(css(".requests li")) }

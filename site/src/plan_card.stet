@@ -7,6 +7,7 @@ import ./jobs { Job }
 import ./join_view { Joinery }
 import ./note_card { NoteCard }
 import ./play
+import ./requests { Request }
 import ./tree { Tree }
 import ./words
 
@@ -21,6 +22,7 @@ pub view PlanCard(job: Job) {
       lines={changes.lines(job, play.summer, bench.summer)}
       changes={changes.between(play.summer, bench.summer)}
     />
+    <Swayed requests={changes.swayed(play.requests, play.summer, bench.summer)}/>
     if job is :graft(place, _, _) and bench.summer.crop_at(place)?.apples() == 0 {
       <p class="slight">"To feed it, you could go on to prune or tie down a branch near it."</p>
     }
@@ -79,4 +81,22 @@ view Effect(line: Line) {
       <span class="gauge">"{tip.sap}/{tip.variety.thirst}"</span>
     }
   </li>
+}
+
+view Swayed(requests: List<Request>) {
+  if requests.is_empty() { return }
+
+  <ul class="swayed">
+    for request in requests {
+      fills = request.is_filled_by(bench.summer)
+      <li data-health={if fills { "fruiting" } else { "starving" }}>
+        <AppleIcon variety={request.variety}/>
+        <span>
+          "{if fills { "Fills" } else { "Spoils" }} the request for "
+          <b>{request.variety.label}</b>" "
+        </span>
+        <span class="gauge">{words.tally(request, bench.summer)}</span>
+      </li>
+    }
+  </ul>
 }

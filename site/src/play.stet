@@ -31,6 +31,8 @@ pub live summer = if not @current.is_winter and @current.album.last() is some(au
   @current.forecast(@current.tree())
 }
 
+pub live requests = @current.requests()
+
 // The pages of the album that the gardener has seen, which leaves out a harvest that's still
 // growing.
 pub live album =

@@ -8,6 +8,7 @@ import ./garden
 import ./guidance { Key, Welcome }
 import ./plan_card { PlanCard }
 import ./play
+import ./request_list { RequestList }
 import ./words
 
 pub view Winter() {
@@ -27,6 +28,7 @@ pub view Winter() {
     match bench.hand {
       :empty => {
         if game.year() == 1 { <Welcome game={game}/> }
+        <RequestList requests={play.requests} summer={play.summer} is_picked={false}/>
         <Basket game={game}/>
         <Diary game={game}/>
         <Cuttings game={game}/>

@@ -5,6 +5,7 @@ import ./harvest { Crop, Summer }
 import ./jobs { Job }
 import ./joins { are_kin }
 import ./offers { Offer }
+import ./requests { Request }
 import ./tree { Tree }
 import ./varieties { Family, Variety }
 
@@ -56,6 +57,14 @@ pub fn job(job: Job) -> Text {
     :untie(_) => "Untie {place}"
   }
 }
+
+// As in "1 of 2".
+pub fn tally(request: Request, summer: Summer) -> Text {
+  "{summer.apples(request.variety)} of {request.wanted}"
+}
+
+// A neighbor's name in the middle of a sentence, as in "the vicar".
+pub fn in_sentence(name: Str) -> Text { name.replace("The ", "the ") }
 
 // Why a twig can't go in a place.
 pub fn refusal(tree: Tree, place: Place, twig: Variety) -> Text {
