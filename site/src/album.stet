@@ -7,6 +7,7 @@ import ./game { Autumn }
 import ./picture { Picture }
 import ./play
 import ./report
+import ./request_list { RequestList }
 import ./words
 
 pub view Album() {
@@ -28,6 +29,7 @@ view Pages() {
   live year = min(@wanted_year else play.album.size, play.album.size)
 
   autumn = play.album.get(@year - 1) else return
+  round = play.rounds.get(@year - 1) else return
 
   <div class="yard">
     <div class="scene">
@@ -51,6 +53,7 @@ view Pages() {
           report={report.of(autumn, play.album[..@year - 1])}
           wishes={play.current.garden.wishes()}
         />
+        <RequestList requests={round.requests} summer={autumn.summer()} is_picked={true}/>
       </div>
       <footer>
         <button on.click={save_drawing(@year)}>

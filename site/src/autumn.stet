@@ -4,6 +4,7 @@ import ./crate { Crate }
 import ./ending { LastWord, Ribbons }
 import ./play
 import ./report
+import ./request_list { RequestList }
 import ./words
 
 pub view Growing() {
@@ -38,6 +39,7 @@ pub view Autumn() {
   <div class="leaf" tabindex="0">
     if game.is_over() { <LastWord game={game}/> }
     <Crate report={told} wishes={game.garden.wishes()}/>
+    <RequestList requests={play.asked} summer={play.summer} is_picked={true}/>
     if not game.is_over() { <Ribbons/> }
   </div>
   <footer>

@@ -6,6 +6,7 @@
 .ribbon-wishes { --ribbon: #c9463a }
 .ribbon-tasting { --ribbon: #3f68b8 }
 .ribbon-together { --ribbon: #c98f00 }
+.ribbon-requests { --ribbon: #3f8b45 }
 .won { color: var(--ink) }
 .ribbons .won :global(svg) { color: var(--ribbon); fill: color-mix(in srgb, var(--ribbon) 45%, white) }
 

@@ -11,7 +11,7 @@ pub view Ribbons() {
 
   <ul class="ribbons" aria-label="Ribbons">
     for ribbon in Ribbon.all {
-      year = ribbon.year_won(play.album, wishes)
+      year = ribbon.year_won(play.album, play.rounds, wishes)
       <li class="ribbon-{ribbon.name}" class.won={year is not none}>
         <Icon name={icons.award}/>
         <span>{ribbon.title}</span>
@@ -19,7 +19,7 @@ pub view Ribbons() {
           if year is some(won) {
             "Year {won}"
           } else {
-            "{ribbon.progress(play.album, wishes)} of {ribbon.goal}"
+            "{ribbon.progress(play.album, play.rounds, wishes)} of {ribbon.goal}"
           }
         </b>
       </li>

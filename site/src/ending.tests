@@ -41,7 +41,7 @@ test "a neglected tree ends after twelve years with no ribbon" {
   tab = open_game(neglected)
   grow(tab)
   expect tab.is_visible("Twelve years have gone by")
-  expect tab.texts(css(".ribbons b")) == ["0 of 3", "0 of 12", "0 of 12"]
+  expect tab.texts(css(".ribbons b")) == ["0 of 3", "0 of 12", "0 of 12", "0 of 6"]
   tab.click("Plant another tree")
   tab.click("Start again")
   expect tab.texts(css(".notebook h2")) == ["Winter, year 1 of 12"]

@@ -22,7 +22,7 @@ pub view PlanCard(job: Job) {
       lines={changes.lines(job, play.summer, bench.summer)}
       changes={changes.between(play.summer, bench.summer)}
     />
-    <Swayed requests={changes.swayed(play.requests, play.summer, bench.summer)}/>
+    <Swayed requests={changes.swayed(play.asked, play.summer, bench.summer)}/>
     if job is :graft(place, _, _) and bench.summer.crop_at(place)?.apples() == 0 {
       <p class="slight">"To feed it, you could go on to prune or tie down a branch near it."</p>
     }

@@ -5,6 +5,7 @@ import ./game { Game }
 import ./garden { Garden }
 import ./jobs { Job }
 import ./looks { Season }
+import ./requests
 
 const season_length = 1.1s
 
@@ -31,13 +32,14 @@ pub live summer = if not @current.is_winter and @current.album.last() is some(au
   @current.forecast(@current.tree())
 }
 
-pub live requests = @current.requests()
+pub live asked = @current.requests()
 
 // The pages of the album that the gardener has seen, which leaves out a harvest that's still
 // growing.
 pub live album =
   @current.album[..@current.album.size - if @season is :spring | :summer { 1 } else { 0 }].list()
 
+pub live rounds = requests.rounds(@current.garden, @album)
 pub live tasted = game.tasted_in(@album)
 
 type Overtaken {}

@@ -28,7 +28,7 @@ pub view Winter() {
     match bench.hand {
       :empty => {
         if game.year() == 1 { <Welcome game={game}/> }
-        <RequestList requests={play.requests} summer={play.summer} is_picked={false}/>
+        <RequestList requests={play.asked} summer={play.summer} is_picked={false}/>
         <Basket game={game}/>
         <Diary game={game}/>
         <Cuttings game={game}/>
