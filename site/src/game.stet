@@ -1,5 +1,6 @@
 // One game, from the first winter to the last autumn.
 import json { Json }
+import ./favors { Help, Obstacle, Purchase, Spending, compost_sap, count_of }
 import ./frame { Place }
 import ./garden { Garden, Year, last_year }
 import ./growth
@@ -10,13 +11,14 @@ import ./requests { Request }
 import ./tree { Tree }
 import ./varieties { Variety, twelve }
 
-// Each job takes one of the winter's fine days.
+// Each job takes one of the winter's fine days. A helping hand adds one to these.
 pub const days_per_winter = 4
 
 pub data Day { job: Job, tree: Tree }
 
 // A page of the album. The harvest is worked out again from this whenever it's shown.
-pub data Autumn { tree: Tree, from_roots: u16 }
+// `from_roots` includes what any compost gave.
+pub data Autumn { tree: Tree, from_roots: u16, spent: Spending = Spending {} }
 
 pub fn Autumn.summer(self) -> Summer {
   claim never panics
@@ -31,10 +33,13 @@ pub type Game {
   pub readonly days: List<Day> = [],
   pub readonly album: List<Autumn> = [],
   pub readonly is_winter: Bool = true,
+  pub readonly purchases: List<Purchase> = [],  // This winter's.
 }
-  claim @days.size <= days_per_winter
+  claim count_of(@purchases, :hand) <= Help.hand.most
+  claim count_of(@purchases, :compost) <= Help.compost.most
+  claim @days.size <= days_per_winter + count_of(@purchases, :hand)
   claim if @is_winter { @album.size < last_year } else { 1 <= @album.size <= last_year }
-  claim @is_winter or @days.is_empty()
+  claim @is_winter or (@days.is_empty() and @purchases.is_empty())
   claim every i in 0..@album.size {
     referee.foul_in(@garden, i + 1, @album.get(i - 1), @album[i]) is none
   }
@@ -46,6 +51,9 @@ pub type Game {
   claim every i in 0..@days.size {
     referee.start(@garden, @album.size + 1, @untended).is_fair_day(@days[..i], @days[i])
   }
+  claim referee.are_in_order(@purchases, @days.size)
+  // No favor was ever spent before it had been earned.
+  claim referee.is_solvent(@garden, @album, @purchases.size)
   // Nothing changes the garden, or a page that's in the album.
   claim every method { @garden == old @garden and @album.starts_with(old @album) }
 
@@ -56,7 +64,7 @@ pub fn Game.new(garden: Garden) -> Game { Game { garden, untended: garden.first_
 pub fn Game.is_untouched(self) -> Bool {
   claim result == (self == Game(@garden))
 
-  @album.is_empty() and @days.is_empty()
+  @album.is_empty() and @days.is_empty() and @purchases.is_empty()
 }
 
 pub fn Game.year(self) -> Year {
@@ -65,12 +73,19 @@ pub fn Game.year(self) -> Year {
 
 pub fn Game.tree(self) -> Tree { @days.last()?.tree else @untended }
 
+pub fn Game.bought(self, help: Help) -> Size { count_of(@purchases, help) }
+
+pub fn Game.fine_days(self) -> Size { days_per_winter + @bought(:hand) }
+
 pub fn Game.days_left(self) -> Size {
-  if @is_winter { days_per_winter - @days.size } else { 0 }
+  if @is_winter { @fine_days() - @days.size } else { 0 }
 }
 
+// What the roots will give in the summer after this winter.
+pub fn Game.root_sap(self) -> Size { @garden.root_sap(@year()) + compost_sap * @bought(:compost) }
+
 // The summer that a tree would have this year. Nothing is left to chance, so this is exact.
-pub fn Game.forecast(self, tree: Tree) -> Summer { harvest.summer(tree, @garden.root_sap(@year())) }
+pub fn Game.forecast(self, tree: Tree) -> Summer { harvest.summer(tree, @root_sap()) }
 
 // This year's requests, which stand from the start of its winter until its harvest.
 pub fn Game.requests(self) -> List<Request> { requests.after(@garden, @album[..@year() - 1]) }
@@ -103,7 +118,7 @@ pub fn Game.bridges(self) -> List<Variety> {
 // A job needs a fine day, a tree that allows it, and any wood that it names.
 spec fn Game.allows(self, job: Job) -> Bool {
   @is_winter
-    and @days.size < days_per_winter
+    and @days.size < days_per_winter + @bought(:hand)
     and @start().has_wood_for(@days, job)
     and job.is_allowed_on(@tree())
 }
@@ -137,13 +152,42 @@ pub fn Game.work(edit self, job: Job) -> Bool {
   true
 }
 
-// Takes back the winter's latest job.
+fn Game.spending(self) -> Spending {
+  Spending { hands: u8(@bought(:hand)), loads: u8(@bought(:compost)) }
+}
+
+pub fn Game.favors(self) -> Size {
+  favors.kept(requests.rounds(@garden, @album), @album) - @spending().total()
+}
+
+pub fn Game.obstacle_to(self, help: Help) -> Obstacle? {
+  if not @is_winter { return :not_winter }
+  if @bought(help) == help.most { return :had_the_most }
+  if @favors() == 0 { :no_favor } else { none }
+}
+
+pub fn Game.buy(edit self, help: Help) -> Bool {
+  if @obstacle_to(help) is not none { return false }
+  @purchases.push(Purchase { help, after_days: u8(@days.size) })
+  true
+}
+
+fn Game.is_latest_a_purchase(self) -> Bool {
+  @purchases.last() is some(purchase) and purchase.after_days == @days.size
+}
+
+// Takes back the winter's latest job or purchase.
 pub fn Game.undo(edit self) {
-  claim @days == (old @days)[..max(old @days.size - 1, 0)]
+  claim if old @is_latest_a_purchase() {
+    @days == old @days and @purchases == (old @purchases)[..old @purchases.size - 1]
+  } else {
+    @days == (old @days)[..max(old @days.size - 1, 0)] and @purchases == old @purchases
+  }
+
   claim @garden == old @garden and @untended == old @untended
   claim @album == old @album and @is_winter == old @is_winter
 
-  _ = @days.pop()
+  if @is_latest_a_purchase() { _ = @purchases.pop() } else { _ = @days.pop() }
 }
 
 // This is only here to be proved: Undo gives back the day, the twig and whatever was cut off.
@@ -169,7 +213,7 @@ pub fn Game.ripen(edit self) {
   // It has this year's sap, and so it's the very harvest that was forecast.
   claim if old @is_winter {
     @album.last() is some(picked)
-      and picked.from_roots == @garden.root_sap(old @year())
+      and picked.from_roots == @garden.root_sap(old @year()) + compost_sap * old @bought(:compost)
       and picked.summer() == (old self).forecast(old @tree())
   }
 
@@ -189,11 +233,12 @@ pub fn Game.ripen(edit self) {
   claim not @is_winter and @year() == old @year() and @garden == old @garden
 
   if not @is_winter { return }
-  autumn = Autumn { tree: @tree(), from_roots: u16(@garden.root_sap(@year())) }
+  autumn = Autumn { tree: @tree(), from_roots: u16(@root_sap()), spent: @spending() }
   proof referee.fair_days_could_leave(@start(), @days)
   prove referee.foul_in(@garden, @album.size + 1, @album.last(), autumn) is none
   @untended = growth.after(autumn.summer())
   @days = []
+  @purchases = []
   @album.push(autumn)
   @is_winter = false
 }

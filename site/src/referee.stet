@@ -1,10 +1,12 @@
 // What could have happened in a game, stated apart from the code that plays one. Game's claims are
 // made of these, so they're proved of every move, and tested whenever a saved game is read.
+import ./favors { Purchase, compost_sap }
 import ./frame { Place, place_count }
 import ./game { Autumn, Day, days_per_winter }
-import ./garden { Garden, Year }
+import ./garden { Garden, Year, last_year }
 import ./growth
 import ./jobs { Job }
+import ./requests
 import ./tree { Tree }
 import ./varieties { Variety, twelve }
 
@@ -69,17 +71,40 @@ pub fn Start.could_leave(self, tree: Tree, job_count: Int) -> Bool {
 pub type Foul = wrong_sap | impossible_tree
 
 // What's wrong with a page of the album, if anything. It needs its own year's sap, and a tree that
-// one winter could have made from the page before.
+// one winter could have made from the page before, with the help that it paid for.
 pub fn foul_in(garden: Garden, year: Year, before: Autumn?, autumn: Autumn) -> Foul? {
   claim never panics
   claim terminates
 
-  if autumn.from_roots != garden.root_sap(year) { return :wrong_sap }
-  if not start(garden, year, tree_after(garden, before)).could_leave(autumn.tree, days_per_winter) {
+  if autumn.from_roots != garden.root_sap(year) + compost_sap * Int(autumn.spent.loads) {
+    return :wrong_sap
+  }
+
+  days = days_per_winter + Int(autumn.spent.hands)
+  if not start(garden, year, tree_after(garden, before)).could_leave(autumn.tree, days) {
     return :impossible_tree
   }
 
   none
+}
+
+// Says that each purchase has its place among the jobs, and that a hand came before its fifth day.
+pub fn are_in_order(purchases: [Purchase], job_count: Int) -> Bool {
+  every i, purchase in purchases {
+    purchase.after_days <= job_count
+      and (i == 0 or purchases[i - 1].after_days <= purchase.after_days)
+      and (purchase.help != :hand or purchase.after_days <= days_per_winter)
+  }
+}
+
+// Says that every winter paid its way out of the autumns before it. `spent_since` is what has gone
+// since the last page.
+pub fn is_solvent(garden: Garden, album: [Autumn], spent_since: Int) -> Bool {
+  require album.size <= last_year
+
+  rounds = requests.rounds(garden, album)
+  spent_since <= favors.kept(rounds, album)
+    and every i, autumn in album { autumn.spent.total() <= favors.kept(rounds[..i], album[..i]) }
 }
 
 pub fn is_win(autumn: Autumn) -> Bool {

@@ -1,9 +1,18 @@
 import json { Json }
+import ./favors { Help, Spending }
 import ./game { Game }
-import ./helpers { advised_game }
+import ./helpers { advised_game, second_winter, third_winter }
 
 // A game's saved fields without its claims, so that a test can tamper with them.
-data Saved { garden: Garden, untended: Tree, days: List<Day>, album: List<Autumn>, is_winter: Bool }
+data Saved {
+  garden: Garden,
+  untended: Tree,
+  days: List<Day>,
+  album: List<Autumn>,
+  is_winter: Bool,
+  purchases: List<Purchase>,
+}
+
 Saved is Json
 
 fn saved(game: Game) -> Saved {
@@ -18,9 +27,9 @@ fn Saved.force(edit self, job: Job) {
   @days.push(Day { job, tree })
 }
 
-// Ends the winter as a game does, but with any sap.
-fn Saved.pick(edit self, from_roots: u16) {
-  autumn = Autumn { tree: @days.last()?.tree else @untended, from_roots }
+// Ends the winter as a game does, but with any sap and any spending.
+fn Saved.pick(edit self, from_roots: u16, spent: Spending = Spending {}) {
+  autumn = Autumn { tree: @days.last()?.tree else @untended, from_roots, spent }
   @untended = growth.after(autumn.summer())
   @days = []
   @album.push(autumn)
@@ -109,11 +118,78 @@ test "neither a winter nor another autumn follows a win" {
   expect not game.loads()
 }
 
+fn bought(help: Help, after_days: u8 = 0) -> Purchase { Purchase { help, after_days } }
+
+// The third winter has two favors, and 112 sap.
+test "a winter's purchases are loaded only within its favors and their limits" {
+  (helps, is_fair) = each(
+    ([Help.hand, Help.compost].list(), true),
+    ([Help.compost, :compost].list(), true),
+    ([Help.hand, :hand].list(), false),
+    ([Help.compost, :compost, :hand].list(), false),
+  )
+  var game = saved(third_winter())
+  game.purchases = helps.map(help => bought(help))
+  expect game.loads() == is_fair
+}
+
+test "a favor can't be spent in the winter before the autumn that earns it" {
+  var played = second_winter()
+  expect played.work(:prune(10)) and played.work(:prune(19))
+  var game = saved(played)
+  game.purchases = [bought(:hand)]
+  expect not game.loads()
+
+  game.purchases = []
+  hands: u8 = each(0, 1)
+  game.pick(u16(played.root_sap()), spent: Spending { hands })
+  expect game.loads() == (hands == 0)
+
+  // Nor does it help that later years could have paid.
+  game.pick(112)
+  expect game.loads() == (hands == 0)
+}
+
+test "an autumn has just the sap of the compost that it paid for" {
+  (from_roots, loads) = (each(112, 124, 136), each(0, 1, 2))
+  var game = saved(third_winter())
+  game.pick(u16(from_roots), spent: Spending { loads: u8(loads) })
+  expect game.loads() == (from_roots == 112 + 12 * loads)
+}
+
+test "a fifth job needs a hand that was bought before it, and there's never a sixth" {
+  count = each(5, 6)
+  var game = saved(third_winter())
+  for place in [12, 14, 17, 9, 11, 19][..count] { game.force(:tie(place)) }
+  expect not game.loads()
+  for after_days in 0..=6 {
+    game.purchases = [bought(:hand, after_days: u8(after_days))]
+    expect game.loads() == (count == 5 and after_days <= 4)
+  }
+
+  game.purchases = []
+  hands: u8 = each(0, 1)
+  game.pick(112, spent: Spending { hands })
+  expect game.loads() == (count == 5 and hands == 1)
+}
+
+test "purchases have to be in order, and an autumn has none to undo" {
+  var game = saved(third_winter())
+  game.force(:tie(12))
+  (first, second): (u8, u8) = (each(0, 1, 2), each(0, 1, 2))
+  game.purchases = [bought(:compost, after_days: first), bought(:hand, after_days: second)]
+  expect game.loads() == (first <= second <= 1)
+
+  game.purchases = [bought(:hand)]
+  game.pick(112)
+  expect not game.loads()
+}
+
 // This was saved before Game's claims were made this strict. If it stops loading, then so will
 // people's games: the rules have been retuned, or a seed no longer deals the same garden.
-const third_winter: Str = embed "golden/third_winter.json"
+const old_third_winter: Str = embed "golden/third_winter.json"
 
 test "a game that an earlier version saved is still loaded" {
-  game = json.try_decode<Game>(third_winter) else panic("it's refused")
+  game = json.try_decode<Game>(old_third_winter) else panic("it's refused")
   expect game.year() == 3 and game.days_left() == 2
 }

@@ -1,0 +1,32 @@
+// What favors buy, and how many there are to spend.
+import ./game { Autumn }
+import ./requests { Round }
+
+pub const compost_sap = 12
+
+// Each costs one favor, and `most` can be bought in a winter.
+pub table Help | label: Str       | most: Int {
+  hand         | "A helping hand" | 1
+  compost      | "Compost"        | 2
+}
+
+// `after_days` is how many jobs had been done by then, which gives it its place among them.
+pub data Purchase { help: Help, after_days: u8 }
+
+pub fn count_of(purchases: [Purchase], help: Help) -> Size {
+  purchases.count(purchase => purchase.help == help)
+}
+
+// Why something can't be bought now.
+pub type Obstacle = not_winter | had_the_most | no_favor
+
+// The favors that one winter took, by what they went on.
+pub data Spending { hands: u8 = 0, loads: u8 = 0 }
+  where hands <= Help.hand.most and loads <= Help.compost.most
+
+pub fn Spending.total(self) -> Size { Int(@hands) + @loads }
+
+// The favors that these years left over. `rounds` has the requests of each page of the album.
+pub fn kept(rounds: [Round], album: [Autumn]) -> Int {
+  rounds.sum(round => round.filled) - album.sum(autumn => autumn.spent.total())
+}
