@@ -23,9 +23,10 @@ claim before play.start_again(seen) {
       and dialog.confirm(is_destructive: true) returned true)
 }
 
-// Nothing else writes the saved game, but for the four moves.
+// Nothing else writes the saved game, but for the five moves.
 claim never uses Storage.set except [
   play.work,
+  play.buy,
   play.undo,
   play.ripen,
   play.begin_winter,

@@ -103,3 +103,10 @@ pub fn do_job(tab: BrowserTab, job: Job) {
 
 // As in "Ladybird for the Okafor twins 0 of 1 will fall short".
 pub fn requests_shown(tab: BrowserTab) -> List<Text> { tab.texts(css(".requests li")) }
+
+// As in "4 days left, 2 favors, 112 sap". The sap is the heading's, and has to be the trunk's too.
+pub fn purse(tab: BrowserTab) -> Text {
+  sap = tab.texts(marker(0))[0]
+  expect tab.has_text(css(".weather"), "with {sap} sap.")
+  "{tab.texts(css(".days small, .favors")).join(", ")}, {sap} sap"
+}

@@ -1,6 +1,7 @@
 // The game in progress, which is kept in the browser, and the turning of its seasons.
 import storage
 import widgets/toasts
+import ./favors { Help }
 import ./game { Game }
 import ./garden { Garden }
 import ./jobs { Job }
@@ -61,6 +62,10 @@ pub fn save_move(seen: Game, move: pure fn(edit Game)) -> Bool {
 
 pub fn work(job: Job) {
   _ = save_move(@current, it => { _ = it.work(job) })
+}
+
+pub fn buy(help: Help) {
+  _ = save_move(@current, it => { _ = it.buy(help) })
 }
 
 pub fn undo() { _ = save_move(@current, it => it.undo()) }

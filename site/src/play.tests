@@ -1,6 +1,6 @@
 import json
 import test_tabs { BrowserTab, css, open_tab, wait }
-import ./helpers { advised_game }
+import ./helpers { advised_game, third_winter }
 import ./page_helpers { end_winter, first_winter, open_game, tend }
 
 with test_tabs
@@ -39,6 +39,7 @@ test "a tab that slept through one winter doesn't end the next" {
 // Each way in which the page saves a game.
 table Move         | last_click: Str     | asks: Bool {
   job              | "Do it (1 day)"     | false
+  buy              | "Buy compost"       | false
   undo             | "Undo"              | false
   grow             | "Grow until autumn" | false
   grow_when_asked  | "Grow anyway"       | true
@@ -52,6 +53,7 @@ fn Move.game(self) -> Game {
   match self {
     :job | :grow_when_asked | :plant => {}
     :undo | :grow => for place in [10, 11, 14, 15] { expect game.work(:prune(place)) }
+    :buy => game = third_winter()
     :begin_winter | :plant_when_asked => game.ripen()
   }
 
@@ -65,7 +67,7 @@ fn Move.prepare(self) -> BrowserTab {
     :job => tab.click("Ask a neighbor")
     :grow_when_asked => tab.click("Grow until autumn")
     :plant_when_asked => tab.click("New tree")
-    :undo | :grow | :begin_winter | :plant => {}
+    :buy | :undo | :grow | :begin_winter | :plant => {}
   }
 
   tab

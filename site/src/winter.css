@@ -1,4 +1,5 @@
-.heading { display: flex; align-items: center; justify-content: space-between }
+.heading { display: flex; align-items: center; justify-content: space-between; gap: 0.5rem }
+.favors { font-weight: 700; white-space: nowrap }
 
 .days { display: grid; justify-items: end; color: var(--faded-ink); line-height: 1.1 }
 .days > span { display: flex; gap: 2px; color: #c47f00; font-size: 1.1rem }

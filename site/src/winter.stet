@@ -3,7 +3,8 @@ import icons { Icon }
 import ./basket { Basket, Cuttings, TwigCard }
 import ./bench
 import ./branch_card { BranchCard }
-import ./game { Game, days_per_winter }
+import ./favor_card { FavorCard }
+import ./game { Game }
 import ./garden
 import ./guidance { Key, Welcome }
 import ./plan_card { PlanCard }
@@ -18,11 +19,12 @@ pub view Winter() {
   <header>
     <div class="heading">
       <h2>"Winter, year {game.year()}" <small>" of {garden.last_year}"</small></h2>
-      <Days left={game.days_left()}/>
+      <Days left={game.days_left()} of={game.fine_days()}/>
     </div>
-    <p class="weather">
-      "A {weather.label} summer is coming, with {game.garden.root_sap(game.year())} sap."
-    </p>
+    <div class="heading">
+      <p class="weather">"A {weather.label} summer is coming, with {game.root_sap()} sap."</p>
+      <p class="favors" role="status">{game.favors().with_noun("favor", "favors")}</p>
+    </div>
   </header>
   <div class="leaf" tabindex="-1">
     match bench.hand {
@@ -30,6 +32,7 @@ pub view Winter() {
         if game.year() == 1 { <Welcome game={game}/> }
         <RequestList requests={play.asked} summer={play.summer} is_picked={false}/>
         <Basket game={game}/>
+        <FavorCard game={game}/>
         <Diary game={game}/>
         <Cuttings game={game}/>
         if game.year() <= 2 { <Key/> }
@@ -49,10 +52,10 @@ pub view Winter() {
   </footer>
 }
 
-view Days(left: Size) {
+view Days(left: Size, of: Size) {
   <p class="days">
     <span>
-      for day in 0..days_per_winter {
+      for day in 0..of {
         <span class.spent={day >= left}><Icon name={icons.sun}/></span>
       }
     </span>
@@ -61,7 +64,7 @@ view Days(left: Size) {
 }
 
 view Diary(game: Game) {
-  if game.days.is_empty() { return }
+  if game.days.is_empty() and game.purchases.is_empty() { return }
 
   <section class="diary">
     <header>
@@ -69,7 +72,12 @@ view Diary(game: Game) {
       <button class="ghost small" on.click={bench.undo()}><Icon name={icons.undo_2}/>"Undo"</button>
     </header>
     <ol>
-      for i, day in game.days key i { <li>{words.job(day.job)}</li> }
+      for done in 0..=game.days.size {
+        for i, purchase in game.purchases key i {
+          if purchase.after_days == done { <li>"{purchase.help.label} (1 favor)"</li> }
+        }
+        if game.days.get(done) is some(day) { <li>{words.job(day.job)}</li> }
+      }
     </ol>
   </section>
 }
