@@ -23,10 +23,11 @@ claim before play.start_again(seen) {
       and dialog.confirm(is_destructive: true) returned true)
 }
 
-// Nothing else writes the saved game, but for the five moves.
+// Nothing else writes the saved game, but for the six moves.
 claim never uses Storage.set except [
   play.work,
   play.buy,
+  play.pay_for_advice,
   play.undo,
   play.ripen,
   play.begin_winter,

@@ -3,7 +3,7 @@ import test_tabs { BrowserTab, css, open_tab, wait }
 import ./frame
 import ./helpers
 import ./page_helpers {
-  end_winter, first_winter, grow, is_in_sight, marker, open_game, open_phone, outline_of_focus,
+  ask_button, end_winter, first_winter, grow, is_in_sight, marker, open_game, open_phone, outline_of_focus,
 }
 
 with test_tabs
@@ -119,7 +119,7 @@ test "every plan and every harvest opens at its heading, whatever the window" {
   game.begin_winter()
   tab = open_phone(game, width, height: height)
   for steps in [
-    ["Ask a neighbor"].list(),
+    [ask_button()].list(),
     [marker(1), "Prune"],
     ["Take a cutting of Ladybird", marker(2)],
   ] {
@@ -150,7 +150,7 @@ test "the page's style sheet takes the ring from nothing that Tab reaches" {
   set_time_limit(120s)
 
   tab = open_game(helpers.advised_game(1, 1))
-  for control in ["Album", "Almanac", "Backyard", "On to winter", "Ask a neighbor"] {
+  for control in ["Album", "Almanac", "Backyard", "On to winter", ask_button()] {
     tab.click(control)
     for _ in 0..tab.count(css("button, select, [tabindex]")) {
       tab.press("tab")

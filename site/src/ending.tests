@@ -1,9 +1,10 @@
 import json
 import test_tabs { css, open_blank_tab }
+import ./advice
 import ./garden
 import ./varieties
 import ./helpers { advised_game }
-import ./page_helpers { first_winter, grow, open_game, tend }
+import ./page_helpers { do_job, first_winter, grow, open_game, saved_game, tend }
 
 with test_tabs
 
@@ -13,11 +14,7 @@ test "a tree can be brought to all twelve through the page alone" {
   tab = open_game(Game(garden.Garden { seed: 2 }))
   for year in 1..=6 {
     if year > 1 { tab.click("On to winter") }
-    while not tab.is_disabled("Ask a neighbor") {
-      tab.click("Ask a neighbor")
-      if not tab.is_visible("Do it (1 day)") { break }
-      tab.click("Do it (1 day)")
-    }
+    while advice.suggest(saved_game(tab)) is some(job) { do_job(tab, job) }
 
     grow(tab)
   }

@@ -1,6 +1,6 @@
 // One game, from the first winter to the last autumn.
 import json { Json }
-import ./favors { Help, Obstacle, Purchase, Spending, compost_sap, count_of }
+import ./favors { Advice, Help, Obstacle, Purchase, Silence, Spending, compost_sap, count_of }
 import ./frame { Place }
 import ./garden { Garden, Year, last_year }
 import ./growth
@@ -34,12 +34,13 @@ pub type Game {
   pub readonly album: List<Autumn> = [],
   pub readonly is_winter: Bool = true,
   pub readonly purchases: List<Purchase> = [],  // This winter's.
+  pub readonly advice: Advice? = none,
 }
   claim count_of(@purchases, :hand) <= Help.hand.most
   claim count_of(@purchases, :compost) <= Help.compost.most
   claim @days.size <= days_per_winter + count_of(@purchases, :hand)
   claim if @is_winter { @album.size < last_year } else { 1 <= @album.size <= last_year }
-  claim @is_winter or (@days.is_empty() and @purchases.is_empty())
+  claim @is_winter or (@days.is_empty() and @purchases.is_empty() and @advice is none)
   claim every i in 0..@album.size {
     referee.foul_in(@garden, i + 1, @album.get(i - 1), @album[i]) is none
   }
@@ -53,7 +54,7 @@ pub type Game {
   }
   claim referee.are_in_order(@purchases, @days.size)
   // No favor was ever spent before it had been earned.
-  claim referee.is_solvent(@garden, @album, @purchases.size)
+  claim referee.is_solvent(@garden, @album, @purchases.size + (@advice?.paid else 0))
   // Nothing changes the garden, or a page that's in the album.
   claim every method { @garden == old @garden and @album.starts_with(old @album) }
 
@@ -64,7 +65,7 @@ pub fn Game.new(garden: Garden) -> Game { Game { garden, untended: garden.first_
 pub fn Game.is_untouched(self) -> Bool {
   claim result == (self == Game(@garden))
 
-  @album.is_empty() and @days.is_empty() and @purchases.is_empty()
+  @album.is_empty() and @days.is_empty() and @purchases.is_empty() and @advice is none
 }
 
 pub fn Game.year(self) -> Year {
@@ -153,7 +154,7 @@ pub fn Game.work(edit self, job: Job) -> Bool {
 }
 
 fn Game.spending(self) -> Spending {
-  Spending { hands: u8(@bought(:hand)), loads: u8(@bought(:compost)) }
+  Spending { hands: u8(@bought(:hand)), loads: u8(@bought(:compost)), advice: @advice?.paid else 0 }
 }
 
 pub fn Game.favors(self) -> Size {
@@ -172,6 +173,25 @@ pub fn Game.buy(edit self, help: Help) -> Bool {
   true
 }
 
+// The favors that a suggestion would cost now.
+pub fn Game.price_of_advice(self) -> u8 {
+  last = @advice else return 0
+  if last.tree == @tree() and last.from_roots == @root_sap() { 0 } else { 1 }
+}
+
+pub fn Game.obstacle_to_advice(self) -> Silence? {
+  if @days_left() == 0 { return :no_day }
+  if @price_of_advice() > @favors() { :no_favor } else { none }
+}
+
+// Pays for a suggestion that has been made.
+pub fn Game.pay_for_advice(edit self) -> Bool {
+  if @obstacle_to_advice() is not none { return false }
+  paid = @spending().advice + @price_of_advice()
+  @advice = Advice { tree: @tree(), from_roots: u16(@root_sap()), paid }
+  true
+}
+
 fn Game.is_latest_a_purchase(self) -> Bool {
   @purchases.last() is some(purchase) and purchase.after_days == @days.size
 }
@@ -185,7 +205,7 @@ pub fn Game.undo(edit self) {
   }
 
   claim @garden == old @garden and @untended == old @untended
-  claim @album == old @album and @is_winter == old @is_winter
+  claim @album == old @album and @is_winter == old @is_winter and @advice == old @advice
 
   if @is_latest_a_purchase() { _ = @purchases.pop() } else { _ = @days.pop() }
 }
@@ -239,6 +259,7 @@ pub fn Game.ripen(edit self) {
   @untended = growth.after(autumn.summer())
   @days = []
   @purchases = []
+  @advice = none
   @album.push(autumn)
   @is_winter = false
 }

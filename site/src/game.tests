@@ -61,7 +61,7 @@ test "the game ends with its twelfth autumn" {
   expect game.is_over() and not game.is_winter and not game.is_won() and game.tasted() == []
 }
 
-type Step = work(Job) | buy(Help) | undo | ripen | begin_winter
+type Step = work(Job) | buy(Help) | ask | undo | ripen | begin_winter
 
 test "whatever is done, the harvest is the forecast and the game reads back" (
   garden: Garden,
@@ -72,6 +72,7 @@ test "whatever is done, the harvest is the forecast and the game reads back" (
     match step {
       :work(job) => _ = game.work(job)
       :buy(help) => _ = game.buy(help)
+      :ask => _ = game.pay_for_advice()
       :undo => game.undo()
       :begin_winter => game.begin_winter()
       :ripen => if game.is_winter {

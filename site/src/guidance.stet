@@ -1,8 +1,10 @@
 // Help for the gardener: a welcome, a neighbor's advice, and a word before a winter is wasted.
+import icons { Icon }
 import widgets/dialog
 import widgets/toasts
 import ./advice
 import ./bench
+import ./favors { Silence }
 import ./game { Game }
 import ./growth
 import ./play
@@ -39,9 +41,34 @@ pub view Key() {
   </div>
 }
 
-pub fn ask_neighbor() {
+pub view AskButton(game: Game) {
+  obstacle = game.obstacle_to_advice()
+
+  <button
+    id="ask"
+    aria-describedby={if obstacle is none { none } else { "about-advice" }}
+    disabled={obstacle is not none}
+    on.click={ask_neighbor()}
+  >
+    <Icon name={icons.message_circle}/>
+    <span>
+      "Ask a neighbor "
+      <small>
+        {if game.price_of_advice() == 0 { "free" } else { "1 favor" }}
+      </small>
+    </span>
+  </button>
+  if obstacle is some(it) { <small id="about-advice">{reason(it)}</small> }
+}
+
+table reason(silence: Silence) -> Str {
+  :no_day   => "There's no day left to follow advice."
+  :no_favor => "More advice takes a favor, and you have none."
+}
+
+fn ask_neighbor() {
   if advice.suggest(play.current) is some(job) {
-    bench.plan(job)
+    if play.pay_for_advice() { bench.plan(job) }
   } else {
     toasts.show("Old Mr. Pell squints at the tree. “I can't see one job that would help.”")
   }

@@ -1,11 +1,15 @@
-import test_tabs { css, open_tab, wait }
-import ./page_helpers { first_winter, graft, grow, marker, open_game, tend }
+import json
+import test_tabs { BrowserTab, css, open_tab, wait }
+import ./helpers { third_winter }
+import ./page_helpers {
+  ask_button, do_job, first_winter, graft, grow, marker, open_game, purse, tend,
+}
 
 with test_tabs
 
 test "advice is only a plan until it's taken" {
   tab = open_game(first_winter())
-  tab.click("Ask a neighbor")
+  tab.click(ask_button())
   expect tab.is_visible("4 days left") and tab.has_text(css(".effects"), "will bear")
   tab.click("Do it (1 day)")
   expect tab.is_visible("3 days left") and tab.is_visible("1 of 12 will bear this year")
@@ -71,4 +75,83 @@ test "an answer about one winter doesn't end the next" {
   tab.click("Grow anyway")
   wait(3s)
   expect tab.texts(css(".notebook h2")) == ["Winter, year 2 of 12"]
+}
+
+// Asks, and returns the price that the button showed and then the suggestion.
+fn ask(tab: BrowserTab) -> Text {
+  price = tab.texts(css("#ask small"))
+  tab.click(ask_button())
+  (price + tab.texts(css(".note-card h3"))).join(": ")
+}
+
+test "advice costs a favor after the winter's first, and is never given back" {
+  tab = open_game(third_winter())
+  expect ask(tab) == "free: Graft Thunderhead at A2"
+  tab.click("Never mind")
+  tab.reload()
+  expect ask(tab) == "free: Graft Thunderhead at A2"
+  tab.click("Do it (1 day)")
+  expect purse(tab) == "3 days left, 2 favors, 112 sap"
+  expect ask(tab) == "1 favor: Graft Harlequin at C2" and tab.is_visible("1 favor")
+  tab.click("Do it (1 day)")
+  expect ask(tab) == "1 favor: Graft Moonglass at B211"
+  tab.click("Never mind")
+  expect purse(tab) == "2 days left, 0 favors, 112 sap"
+  expect ask(tab) == "free: Graft Moonglass at B211"
+  tab.click("Close")
+
+  for _ in 0..2 { tab.click("Undo") }
+  tab.reload()
+  expect purse(tab) == "4 days left, 0 favors, 112 sap" and tab.is_disabled(ask_button())
+  expect tab.is_visible("More advice takes a favor, and you have none.")
+
+  grow(tab)
+  tab.click("On to winter")
+  expect ask(tab).starts_with("free: ")
+}
+
+test "asking again is free only while the sap and the tree are as they were" {
+  tab = open_game(third_winter())
+  _ = ask(tab)
+  tab.click("Close")
+  prices = ["Buy compost", "Undo", "Buy a helping hand"].map(step => {
+    tab.click(step)
+    tab.texts(css("#ask small"))[0]
+  })
+
+  expect prices == ["1 favor", "free", "free"]
+
+  do_job(tab, :tie(9))
+  expect tab.texts(css("#ask small")) == ["1 favor"]
+  do_job(tab, :untie(9))
+  expect tab.texts(css("#ask small")) == ["free"]
+}
+
+test "hearing that no job would help uses up neither a favor nor the free suggestion" {
+  var game = third_winter()
+  has_asked = each(false, true)
+  if has_asked { expect game.pay_for_advice() }
+  for limb in 1..=3 { expect game.work(:prune(limb)) }
+  tab = open_game(game)
+  expect ask(tab) == if has_asked { "1 favor" } else { "free" }
+  expect tab.has_text(css(".toast"), "I can't see one job that would help.")
+  expect tab.stored(:local, "game") == json.encode(game)
+}
+
+test "with no day left there's no advice, until a hand is bought" {
+  var game = third_winter()
+  for place in [12, 14, 17, 9] { expect game.work(:tie(place)) }
+  tab = open_game(game)
+  expect tab.is_disabled(ask_button()) and tab.is_visible("There's no day left to follow advice.")
+  tab.click("Buy a helping hand")
+  expect ask(tab).starts_with("free: Graft")
+}
+
+test "a tab that slept through the free suggestion doesn't get another" {
+  var game = third_winter()
+  tab = open_game(game)
+  expect game.pay_for_advice() and game.work(:tie(9))
+  tab.store(:local, "game", json.encode(game), is_heard: false)
+  expect ask(tab) == "free" and purse(tab) == "3 days left, 2 favors, 112 sap"
+  expect ask(tab).starts_with("1 favor: ")
 }

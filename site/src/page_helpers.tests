@@ -12,6 +12,10 @@ pub fn open_game(game: Game, browser: Str = "tab") -> BrowserTab {
   tab
 }
 
+pub fn saved_game(tab: BrowserTab) -> Game {
+  json.try_decode<Game>(tab.stored(:local, "game") else "") else panic("a game is saved")
+}
+
 // A touch screen also gets larger type.
 pub fn open_phone(game: Game, width: Int, height: Int = 740) -> BrowserTab {
   tab = open_blank_tab()
@@ -110,3 +114,6 @@ pub fn purse(tab: BrowserTab) -> Text {
   expect tab.has_text(css(".weather"), "with {sap} sap.")
   "{tab.texts(css(".days small, .favors")).join(", ")}, {sap} sap"
 }
+
+// The button's words end with its price.
+pub fn ask_button() -> Text { css("#ask") }

@@ -68,6 +68,11 @@ pub fn buy(help: Help) {
   _ = save_move(@current, it => { _ = it.buy(help) })
 }
 
+// Returns false if the suggestion wasn't paid for, and so mustn't be shown.
+pub fn pay_for_advice() -> Bool {
+  @current.obstacle_to_advice() is none and save_move(@current, it => { _ = it.pay_for_advice() })
+}
+
 pub fn undo() { _ = save_move(@current, it => it.undo()) }
 
 pub action ripen(seen: Game) {

@@ -1,7 +1,7 @@
 import json
 import test_tabs { BrowserTab, css, open_tab, wait }
 import ./helpers { advised_game, third_winter }
-import ./page_helpers { end_winter, first_winter, open_game, tend }
+import ./page_helpers { ask_button, end_winter, first_winter, open_game, tend }
 
 with test_tabs
 
@@ -37,21 +37,22 @@ test "a tab that slept through one winter doesn't end the next" {
 }
 
 // Each way in which the page saves a game.
-table Move         | last_click: Str     | asks: Bool {
-  job              | "Do it (1 day)"     | false
-  buy              | "Buy compost"       | false
-  undo             | "Undo"              | false
-  grow             | "Grow until autumn" | false
-  grow_when_asked  | "Grow anyway"       | true
-  begin_winter     | "On to winter"      | false
-  plant            | "New tree"          | false
-  plant_when_asked | "Start again"       | true
+table Move         | last_click: Str       | asks: Bool {
+  job              | "Do it (1 day)"       | false
+  buy              | "Buy compost"         | false
+  ask              | "Ask a neighbor free" | false
+  undo             | "Undo"                | false
+  grow             | "Grow until autumn"   | false
+  grow_when_asked  | "Grow anyway"         | true
+  begin_winter     | "On to winter"        | false
+  plant            | "New tree"            | false
+  plant_when_asked | "Start again"         | true
 }
 
 fn Move.game(self) -> Game {
   var game = first_winter()
   match self {
-    :job | :grow_when_asked | :plant => {}
+    :job | :ask | :grow_when_asked | :plant => {}
     :undo | :grow => for place in [10, 11, 14, 15] { expect game.work(:prune(place)) }
     :buy => game = third_winter()
     :begin_winter | :plant_when_asked => game.ripen()
@@ -64,10 +65,10 @@ fn Move.game(self) -> Game {
 fn Move.prepare(self) -> BrowserTab {
   tab = open_game(@game())
   match self {
-    :job => tab.click("Ask a neighbor")
+    :job => tab.click(ask_button())
     :grow_when_asked => tab.click("Grow until autumn")
     :plant_when_asked => tab.click("New tree")
-    :buy | :undo | :grow | :begin_winter | :plant => {}
+    :buy | :ask | :undo | :grow | :begin_winter | :plant => {}
   }
 
   tab
@@ -114,8 +115,9 @@ test "a move is made only on the game that the player saw" {
 test "each move is saved when nothing has happened elsewhere" {
   move = Move.all[each(0..Move.all.size)]
   tab = move.prepare()
+  before = tab.stored(:local, "game")
   tab.click(move.last_click)
-  expect tab.stored(:local, "game") is some(saved) and saved != json.encode(move.game())
+  expect tab.stored(:local, "game") is some(saved) and saved != before
 }
 
 test "a move that's refused is explained, and can then be made" {

@@ -1,5 +1,5 @@
 import json { Json }
-import ./favors { Help, Spending }
+import ./favors { Advice, Help, Spending }
 import ./game { Game }
 import ./helpers { advised_game, second_winter, third_winter }
 
@@ -11,6 +11,7 @@ data Saved {
   album: List<Autumn>,
   is_winter: Bool,
   purchases: List<Purchase>,
+  advice: Advice?,
 }
 
 Saved is Json
@@ -183,6 +184,18 @@ test "purchases have to be in order, and an autumn has none to undo" {
   game.purchases = [bought(:hand)]
   game.pick(112)
   expect not game.loads()
+}
+
+test "advice is loaded only if there were the favors for it too" {
+  paid: u8 = each(0, 1, 2, 255)
+  var game = saved(third_winter())
+  game.purchases = [bought(:hand)]
+  game.advice = Advice { tree: game.untended, from_roots: 112, paid }
+  expect game.loads() == (paid <= 1)
+
+  (game.purchases, game.advice) = ([], none)
+  game.pick(112, spent: Spending { hands: 1, advice: paid })
+  expect game.loads() == (paid <= 1)
 }
 
 // This was saved before Game's claims were made this strict. If it stops loading, then so will

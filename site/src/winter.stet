@@ -6,7 +6,7 @@ import ./branch_card { BranchCard }
 import ./favor_card { FavorCard }
 import ./game { Game }
 import ./garden
-import ./guidance { Key, Welcome }
+import ./guidance { AskButton, Key, Welcome }
 import ./plan_card { PlanCard }
 import ./play
 import ./request_list { RequestList }
@@ -43,9 +43,7 @@ pub view Winter() {
     }
   </div>
   <footer>
-    <button disabled={game.days_left() == 0} on.click={guidance.ask_neighbor()}>
-      <Icon name={icons.message_circle}/>"Ask a neighbor"
-    </button>
+    <AskButton game={game}/>
     <button class="primary" disabled={bench.hand is :planning(_)} on.click={guidance.end_winter()}>
       <Icon name={icons.sprout}/>"Grow until autumn"
     </button>
