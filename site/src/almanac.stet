@@ -2,6 +2,7 @@
 import ./apple_view { AppleIcon }
 import ./basket { Name, Traits }
 import ./family_ring { FamilyRing }
+import ./favors { compost_sap }
 import ./game { days_per_winter }
 import ./joins { Join }
 import ./lore
@@ -48,6 +49,27 @@ view Lessons() {
       ", and withers after two such summers in a row. "
       "In winter, a tip that will wither in the coming summer is "<b>"crossed out in black"</b>". "
       "A well-fed branch sprouts, and the more vigorous it is, the sooner. The roots spread every year."
+    </p>
+  </section>
+  <section>
+    <h2>"Requests"</h2>
+    <p>
+      "Each winter the neighbors ask for two of the twelve that grow on your tree, beginning with those that have waited longest. "
+      "They want one apple more than the tree would bear if left alone, and all of a variety's tips count. "
+      "A request that the harvest fills earns a "
+      <b>"favor"</b>
+      ", and one that it misses costs nothing. "
+      "Filling six wins a ribbon."
+    </p>
+  </section>
+  <section>
+    <h2>"Favors"</h2>
+    <p>
+      "Favors keep from year to year. In winter, one buys "<b>"a helping hand"</b>
+      " for a fifth day, once, or a load of "<b>"compost"</b>
+      " for {compost_sap} more sap that summer, twice. Undo gives those back. "
+      "One also buys "<b>"advice"</b>", which is never given back. "
+      "Each winter's first suggestion is free, and so is asking again while the tree and its sap are as they were at the last."
     </p>
   </section>
   <section>

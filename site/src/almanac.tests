@@ -50,3 +50,17 @@ test "each of the twelve has its family, its vigor and its thirst" {
     expect tab.texts(css(".pomona [data-variety={name}] .traits")) == ["{traits} sap for an apple"]
   }
 }
+
+test "requests and favors are explained" {
+  tab = open_game(first_winter())
+  tab.click("Almanac")
+  expect tab.texts(css(".lessons h2"))[3..5] == ["Requests", "Favors"]
+  for words in [
+    "one apple more than the tree would bear",
+    "a fifth day",
+    "12 more sap",
+    "is free",
+  ] {
+    expect tab.has_text(css(".lessons"), words)
+  }
+}
