@@ -1,6 +1,8 @@
 import json
+import random
 import ./game { Game }
 import ./garden { Garden }
+import ./harvest
 import ./helpers { play_year, second_winter, third_winter }
 import ./jobs { Job }
 
@@ -61,5 +63,77 @@ test "undo goes back through jobs and purchases in the order that they were made
   for was in reverse earlier {
     game.undo()
     expect game == was
+  }
+}
+
+// This model keeps a purse and a pile of receipts, where the game works it all out from the album.
+data Model { purse: Int, receipts: List<Move> = [], last_advised: (Tree, Int)? = none }
+
+fn Model.count(self, help: Help) -> Int { @receipts.count(move => move == :buy(help)) }
+
+fn Model.days_left(self) -> Int {
+  4 + @count(:hand) - @receipts.count(move => move is :work(_))
+}
+
+fn Model.sap(self, game: Game) -> Size { game.garden.root_sap(game.year()) + 12 * @count(:compost) }
+
+fn Model.buy(edit self, help: Help) -> Bool {
+  if @purse == 0 or @count(help) == (if help == :hand { 1 } else { 2 }) { return false }
+  @purse -= 1
+  @receipts.push(:buy(help))
+  true
+}
+
+fn Model.ask(edit self, game: Game) -> Bool {
+  now: (Tree, Int) = (game.tree(), @sap(game))
+  price = Int(@last_advised is some(last) and last != now)
+  if @days_left() == 0 or @purse < price { return false }
+  @purse -= price
+  @last_advised = now
+  true
+}
+
+// Ties and unties, since they often bring the tree back to how it was, and sometimes fill requests.
+fn any_tie(game: Game, edit dice: random.Rng) -> Job {
+  tips = game.forecast(game.tree()).crops
+  place = tips[dice.below(tips.size)].place
+  if game.tree().branches[place]?.is_tied == true { :untie(place) } else { :tie(place) }
+}
+
+test "through whole games, the favors, the days and the sap agree with a purse" (seed: u32) {
+  set_time_limit(120s)
+
+  var game = third_winter(), model = Model { purse: 2 }, dice = random.new(seed)
+  while game.is_winter {
+    match dice.below(7) {
+      0 | 1 => {
+        job = any_tie(game, edit dice)
+        expect game.work(job) == (model.days_left() > 0)
+        if model.days_left() > 0 { model.receipts.push(:work(job)) }
+      }
+      2 | 3 => {
+        help = Help.all[dice.below(2)]
+        expect game.buy(help) == model.buy(help)
+      }
+      4 => expect model.ask(game) == game.pay_for_advice()
+      5 => {
+        game.undo()
+        if model.receipts.pop() is some(:buy(_)) { model.purse += 1 }
+      }
+      else => {
+        forecast = harvest.summer(game.tree(), model.sap(game))
+        earned = game.requests().count(it => forecast.apples(it.variety) >= it.wanted)
+        model = Model { purse: model.purse + earned }
+        earlier = copy game.album
+        play_year(edit game, [])
+        expect game.album[..earlier.size] == earlier and game.album.last()?.summer() == forecast
+        expect json.try_decode<Game>(json.encode(game)) == game
+      }
+    }
+
+    expect game.favors() == model.purse
+    if game.is_winter {
+      expect game.days_left() == model.days_left() and game.root_sap() == model.sap(game)
+    }
   }
 }
