@@ -8,6 +8,7 @@ import ./picture { Picture }
 import ./play
 import ./report
 import ./request_list { RequestList }
+import ./screen
 import ./words
 
 pub view Album() {
@@ -40,9 +41,13 @@ view Pages() {
         count={play.album.size}
         on.swipe={@wanted_year = value + 1}
       >
-        <Drawing autumn={autumn} year={@year}/>
+        <Drawing autumn={autumn} year={@year} is_small={screen.is_phone}/>
       </Zoomable>
     </div>
+    // The drawing that's saved has tags of the usual size, whatever the screen.
+    if screen.is_phone {
+      <div hidden><Drawing autumn={autumn} year={@year} is_small={false}/></div>
+    }
     <aside class="notebook" aria-label="Harvest">
       <header>
         <h2>"Autumn, year {@year}"</h2>
@@ -77,10 +82,17 @@ view Pages() {
   </div>
 }
 
-view Drawing(autumn: Autumn, year: Int) {
+view Drawing(autumn: Autumn, year: Int, is_small: Bool) {
   caption = "Our tree in the autumn of year {year}"
 
-  <Picture id="drawing" summer={autumn.summer()} season={:autumn} role="img" aria-label={caption}>
+  <Picture
+    id={if is_small { none } else { "drawing" }}
+    summer={autumn.summer()}
+    season={:autumn}
+    is_small={is_small}
+    role="img"
+    aria-label={caption}
+  >
     <text x="-495" y="40" font-size="22" font-style="italic" fill="#33271a">{caption}</text>
   </Picture>
 }

@@ -3,7 +3,8 @@ import test_tabs { BrowserTab, css, open_tab, wait }
 import ./frame
 import ./helpers
 import ./page_helpers {
-  ask_button, end_winter, first_winter, grow, is_in_sight, marker, open_game, open_phone, outline_of_focus,
+  ask_button, end_winter, first_winter, grow, is_in_sight, marker, open_game, open_phone,
+  outline_of_focus,
 }
 
 with test_tabs

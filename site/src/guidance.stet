@@ -8,6 +8,7 @@ import ./favors { Silence }
 import ./game { Game }
 import ./growth
 import ./play
+import ./screen
 import ./varieties { twelve }
 import ./words
 
@@ -30,8 +31,13 @@ pub view Welcome(game: Game) {
 pub view Key() {
   <div class="key">
     <p>
-      <span data-health="hungry">"5/7"</span>
-      " means that a tip will get 5 sap, and that one apple takes 7. "
+      if screen.is_phone {
+        <span data-health="hungry">"5"</span>
+        " means that a tip will get 5 sap, and its color says whether that's enough for an apple. "
+      } else {
+        <span data-health="hungry">"5/7"</span>
+        " means that a tip will get 5 sap, and that one apple takes 7. "
+      }
       "A tip that's crossed out in black will wither."
     </p>
     <p>

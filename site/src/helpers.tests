@@ -125,3 +125,14 @@ pub fn third_winter() -> Game {
 
 // This was saved before there were requests, after six years of following advice with seed 7.
 pub const seventh_winter: Str = embed "golden/seventh_winter.json"
+
+// A branch in every place, and the longest names on all 24 tips.
+pub fn fullest_tree() -> Tree {
+  var tree = Tree()
+  for place in 1..frame.fork_count { tree.sprout(place) }
+  for place in frame.fork_count..frame.place_count {
+    tree.graft(place, [Variety.thunderhead, :lamplighter][place % 2], none) catch _ { never }
+  }
+
+  tree
+}

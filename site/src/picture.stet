@@ -5,7 +5,9 @@ import ./foliage { Blossom, Canopy, Fruit }
 import ./harvest { Summer }
 import ./limbs
 import ./looks { Season, look_of }
-import ./tags { Tag, tag_height }
+import ./phone_tags
+import ./spots
+import ./tags { Tag }
 import ./wood_view { Wood }
 
 // The picture's top left corner, and its width and height.
@@ -18,16 +20,26 @@ pub fn share_of(point: Point) -> Point {
 }
 
 // `children` are drawn on top, and `under_tags` just over the wood, in the same coordinates.
+// `is_small` says that it's shown at a phone's size.
 pub view Picture(
   summer: Summer,
   season: Season,
   children: view(),
   under_tags: view(),
   has_tags: Bool = true,
+  is_small: Bool = false,
   ...svg,
 ) {
   live branches = limbs.limbs_of(summer.tree)
-  live name_tags = if has_tags { tags.tags_for(@branches, summer) } else { [] }
+  live name_tags = if not has_tags {
+    []
+  } else if is_small {
+    phone_tags.tags_for(@branches, summer, season == :winter)
+  } else {
+    tags.tags_for(@branches, summer)
+  }
+
+  scale = if is_small { phone_tags.scale } else { 1.0 }
 
   <svg
     class="picture"
@@ -43,30 +55,28 @@ pub view Picture(
     under_tags()
     if season == :spring { <Blossom limbs={@branches}/> }
     for tag in @name_tags {
-      <path d="M{tag.knot.svg()}L{tag.area.center.svg()}" stroke="#5d4a2f" stroke-width="1.3"/>
+      end = if is_small { spots.eyelet(tag.knot, tag.area) } else { tag.area.center }
+      <path
+        d="M{tag.knot.svg()}L{end.svg()}"
+        stroke="#5d4a2f"
+        stroke-width={if is_small { 4.0 } else { 1.3 }}
+      />
     }
     if season == :autumn { <Fruit limbs={@branches} summer={summer}/> }
-    for tag in @name_tags { <NameTag tag={tag}/> }
+    for tag in @name_tags { <NameTag tag={tag} scale={scale}/> }
     children()
   </svg>
 }
 
-view NameTag(tag: Tag) {
-  (left, top) = (-tag.area.width / 2.0, -tag_height / 2.0)
+view NameTag(tag: Tag, scale: F64) {
+  (width, height) = (tag.area.width / scale, tag.area.height / scale)
+  (left, top) = (-width / 2.0, -height / 2.0)
 
-  <g class="name-tag" transform="translate({tag.area.center.svg()})">
-    <rect
-      x={left}
-      y={top}
-      width={tag.area.width}
-      height={tag_height}
-      rx="3"
-      fill="#fffaeb"
-      stroke="#9b8761"
-    />
-    <rect x={left} y={top} width="8" height={tag_height} rx="2" fill={look_of(tag.variety).bark}/>
+  <g class="name-tag" transform="translate({tag.area.center.svg()}) scale({scale})">
+    <rect x={left} y={top} width={width} height={height} rx="3" fill="#fffaeb" stroke="#9b8761"/>
+    <rect x={left} y={top} width="8" height={height} rx="2" fill={look_of(tag.variety).bark}/>
     <text x="4" y="5.5" text-anchor="middle" font-size="16.5" font-style="italic" fill="#33271a">
-      {tag.variety.label}
+      {tag.text}
     </text>
   </g>
 }

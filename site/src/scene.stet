@@ -5,6 +5,7 @@ import ./curves { Point }
 import ./markers { Markers, Tracery }
 import ./picture { Picture }
 import ./play
+import ./screen
 
 pub view Scene() {
   var zoom = Zoom()
@@ -21,6 +22,7 @@ pub view Scene() {
       <Picture
         summer={bench.summer}
         season={play.season}
+        is_small={screen.is_phone}
         role="group"
         aria-label="The tree in the {play.season.name} of year {play.current.year()}"
       >

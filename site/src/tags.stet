@@ -8,12 +8,14 @@ import ./varieties { Variety }
 pub data Area { center: Point, width: F64, height: F64 }
 
 // `knot` is where the tag's string is tied.
-pub data Tag { key place: Place, variety: Variety, knot: Point, area: Area }
+pub data Tag { key place: Place, variety: Variety, text: Text, knot: Point, area: Area }
 
-pub const tag_height = 23.0
+const tag_height = 23.0
+
+pub fn width_for(text: Str) -> F64 { 24.0 + 8.2 * F64(text.size) }
 
 // The part of the picture that a tag has to stay in.
-const page = Area { center: Point(0.0, -360.0), width: 1030.0, height: 710.0 }
+pub const page = Area { center: Point(0.0, -360.0), width: 1030.0, height: 710.0 }
 
 fn shared_length(a: F64, a_length: F64, b: F64, b_length: F64) -> F64 {
   low = (a - a_length / 2.0).max_ignoring_nan(b - b_length / 2.0)
@@ -40,16 +42,16 @@ fn choices(knot: Point, width: F64) -> List<Area> {
 }
 
 // How much of an area is off the page or over something else, in whole square units.
-fn crowding(area: Area, taken: [Area]) -> Int {
+pub fn crowding(area: Area, taken: [Area]) -> Int {
   var covered = area.width * area.height - area.overlap(page)
   for other in taken { covered += area.overlap(other) }
   covered.round().to_int_clamped()
 }
 
-fn square(center: Point, side: F64) -> Area { Area { center, width: side, height: side } }
+pub fn square(center: Point, side: F64) -> Area { Area { center, width: side, height: side } }
 
 // A limb's marker, its joins and its apples.
-fn kept_clear(limb: Limb, summer: Summer) -> List<Area> {
+pub fn kept_clear(limb: Limb, summer: Summer) -> List<Area> {
   count = summer.crop_at(limb.place)?.apples() else 0
   apples = limb.apple_points(count).map(point => square(point, 42.0 * limbs.apple_scale(count)))
   marker = square(limb.curve.end, if limb.is_tip { 48.0 } else { 30.0 })
@@ -62,9 +64,10 @@ pub fn tags_for(branches: [Limb], summer: Summer) -> List<Tag> {
   var tags = List<Tag>()
   for limb in branches {
     if not limb.is_tip or limb.wood == :plain { continue }
-    width = 24.0 + 8.2 * F64(limb.wood.label.size)
+    text = limb.wood.label
+    width = width_for(text)
     area = choices(limb.curve.end, width).min_by(area => crowding(area, taken)) else never
-    tags.push(Tag { place: limb.place, variety: limb.wood, knot: limb.curve.end, area })
+    tags.push(Tag { place: limb.place, variety: limb.wood, text, knot: limb.curve.end, area })
     taken.push(Area { ..area, width: width + 6.0, height: tag_height + 6.0 })
   }
 
