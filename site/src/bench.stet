@@ -1,6 +1,7 @@
 // What the gardener has in hand in winter. None of this is saved.
 import widgets/toasts
 import ./advice
+import ./changes
 import ./frame { Place }
 import ./jobs { Job }
 import ./offers
@@ -51,6 +52,24 @@ pub live summer = if @hand is :planning(job) and play.current.try_out(job) is so
   play.current.forecast(tree)
 } else {
   play.summer
+}
+
+// The branches that the open card names, beginning with the one that it's about.
+pub live mentioned: List<Place> = match @hand {
+  :looking(place) => [place] + rivals_of(place).filter(rival => play.summer.tree.has(rival))
+  :planning(job) =>
+    [job.place()] + changes.lines(job, play.summer, @summer).filter_map(line => line.named_place())
+  :empty | :holding(_) => []
+}
+
+// The other places at the same fork.
+fn rivals_of(place: Place) -> List<Place> {
+  if place == frame.trunk { return [] }
+  fork = frame.below(place)
+  first = frame.first_above(fork)
+  List<Place>
+    .filled_by(frame.end_above(fork) - first, i => first + i)
+    .filter(other => other != place)
 }
 
 pub fn put_down() { @wanted = :empty }

@@ -47,6 +47,11 @@ pub data Line { verdict: Verdict, variety: Variety, tip: Crop? }
 
 pub fn Line.place(self) -> Place? { @tip?.place }
 
+// Only a line about life or death says which tip it means.
+pub fn Line.named_place(self) -> Place? {
+  if @verdict is :doomed | :saved { @place() } else { none }
+}
+
 // What a job does to the life of one of the twelve's branches, going by what the next winter finds.
 // A branch that's cut off or grafted over is neither doomed nor saved.
 spec fn fate(job: Job, before: Summer, after: Summer, place: Place) -> Verdict? {

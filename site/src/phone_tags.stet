@@ -11,9 +11,6 @@ import ./varieties { Variety }
 
 pub const scale = 1.85
 
-// A phone's markers are this far from their middle to their edge.
-pub const reach = 25.0
-
 const zoom_buttons = Area { center: Point(370.0, 0.0), width: 300.0, height: 110.0 }
 
 // The first four letters tell the twelve apart.
@@ -25,26 +22,24 @@ expect Set.of(varieties.twelve.map(variety => name_of(variety, false))).size == 
 
 fn size_of(text: Str) -> Point { Point(tags.width_for(text) - 4.0, 19.0).times(scale) }
 
-// In winter that's the markers and their crosses, and those that a twig in the hand would add.
-fn kept_clear(branches: [Limb], summer: Summer, is_winter: Bool) -> List<Area> {
-  if not is_winter {
-    return branches.filter(limb => limb.is_tip).flat_map(limb => tags.kept_clear(limb, summer))
-  }
-
-  buds =
-    List.filled_by(frame.place_count, place => place).filter(it => jobs.is_bud(summer.tree, it))
-  ends = branches.map(limb => limb.curve.end) + buds.map(limbs.end_point)
-  crosses = branches.filter(limb => growth.will_wither(summer, limb.place))
-  ends.map(end => square(end, 2.0 * reach)) + crosses.map(limb => square(limb.curve.end, 64.0))
-}
-
 // A whole name is only worth having if its string is no longer than this.
 const longest_string = 100.0
 
 // Every tip first gets room for a short name, and then its whole name if that fits too. Each round
 // is made twice, since a tag that moves may leave room for an earlier one.
-pub fn tags_for(branches: [Limb], summer: Summer, is_winter: Bool) -> List<Tag> {
-  fixed = kept_clear(branches, summer, is_winter) + [zoom_buttons]
+pub fn tags_for(
+  branches: [Limb],
+  summer: Summer,
+  is_winter: Bool,
+  signs: [Area] = [],
+) -> List<Tag> {
+  var fixed = if is_winter {
+    spots.markers(branches, summer)
+  } else {
+    branches.filter(limb => limb.is_tip).flat_map(limb => tags.kept_clear(limb, summer))
+  }
+
+  fixed.extend(signs + [zoom_buttons])
   ends = branches.filter(limb => limb.is_tip).map(limb => limb.curve.end)
   named = branches.filter(limb => limb.is_tip and limb.wood != :plain)
 
@@ -53,11 +48,11 @@ pub fn tags_for(branches: [Limb], summer: Summer, is_winter: Bool) -> List<Tag> 
     for i, limb in named {
       var taken = found
         .filter(tag => tag.place != limb.place)
-        .flat_map(tag => spots.footprint(tag.knot, tag.area, reach))
+        .flat_map(tag => spots.footprint(tag.knot, tag.area))
 
       taken.extend(fixed)
       (knot, text) = (limb.curve.end, name_of(limb.wood, is_whole))
-      spot = spots.best(knot, reach, size_of(text), taken, ends)
+      spot = spots.best(knot, tags.outward(knot), size_of(text), taken, ends)
       if is_whole and (spot.fault > 0 or spots.distance(knot, spot.area) > longest_string) {
         continue
       }

@@ -3,9 +3,10 @@ import ./backyard { Backyard }
 import ./curves { Point }
 import ./foliage { Blossom, Canopy, Fruit }
 import ./harvest { Summer }
-import ./limbs
+import ./limbs { Limb }
 import ./looks { Season, look_of }
 import ./phone_tags
+import ./signs { SignPost }
 import ./spots
 import ./tags { Tag }
 import ./wood_view { Wood }
@@ -20,7 +21,7 @@ pub fn share_of(point: Point) -> Point {
 }
 
 // `children` are drawn on top, and `under_tags` just over the wood, in the same coordinates.
-// `is_small` says that it's shown at a phone's size.
+// `is_small` says that it's shown at a phone's size, and the `named` limbs get signs.
 pub view Picture(
   summer: Summer,
   season: Season,
@@ -28,18 +29,20 @@ pub view Picture(
   under_tags: view(),
   has_tags: Bool = true,
   is_small: Bool = false,
+  named: List<Limb> = [],
   ...svg,
 ) {
   live branches = limbs.limbs_of(summer.tree)
+  live scale = if is_small { phone_tags.scale } else { 1.0 }
+  live posts = signs.signs_for(named, spots.markers(@branches, summer), @scale)
+  live under_posts = @posts.flat_map(sign => spots.footprint(sign.knot, sign.area))
   live name_tags = if not has_tags {
     []
   } else if is_small {
-    phone_tags.tags_for(@branches, summer, season == :winter)
+    phone_tags.tags_for(@branches, summer, season == :winter, signs: @under_posts)
   } else {
-    tags.tags_for(@branches, summer)
+    tags.tags_for(@branches, summer, signs: @under_posts)
   }
-
-  scale = if is_small { phone_tags.scale } else { 1.0 }
 
   <svg
     class="picture"
@@ -63,7 +66,8 @@ pub view Picture(
       />
     }
     if season == :autumn { <Fruit limbs={@branches} summer={summer}/> }
-    for tag in @name_tags { <NameTag tag={tag} scale={scale}/> }
+    for sign in @posts { <SignPost sign={sign} scale={@scale}/> }
+    for tag in @name_tags { <NameTag tag={tag} scale={@scale}/> }
     children()
   </svg>
 }

@@ -72,9 +72,7 @@ view Effect(line: Line) {
     <AppleIcon variety={line.variety}/>
     <span>
       <b>{line.variety.label}</b>
-      if line.verdict is :doomed | :saved and line.place() is some(place) {
-        " at {frame.name(place)}"
-      }
+      if line.named_place() is some(place) { " at {frame.name(place)}" }
       " {line.verdict.label} "
     </span>
     if line.tip is some(tip) {

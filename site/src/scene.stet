@@ -2,6 +2,7 @@
 import extra/zoomable { Zoom, Zoomable }
 import ./bench
 import ./curves { Point }
+import ./limbs
 import ./markers { Markers, Tracery }
 import ./picture { Picture }
 import ./play
@@ -9,6 +10,14 @@ import ./screen
 
 pub view Scene() {
   var zoom = Zoom()
+
+  // A branch that a plan would take off is named at its outline.
+  live named = bench.mentioned.filter_map(place => {
+    limbs.limb_at(
+      if bench.summer.tree.has(place) { bench.summer.tree } else { play.summer.tree },
+      place,
+    )
+  })
 
   // Brings a point as near to the middle as it can come with the frame still full.
   fn look_at(point: Point) {
@@ -23,6 +32,7 @@ pub view Scene() {
         summer={bench.summer}
         season={play.season}
         is_small={screen.is_phone}
+        named={@named}
         role="group"
         aria-label="The tree in the {play.season.name} of year {play.current.year()}"
       >

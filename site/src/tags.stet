@@ -28,13 +28,15 @@ fn Area.overlap(self, other: Area) -> F64 {
     * shared_length(@center.y, @height, other.center.y, other.height)
 }
 
-// Rings of places round a knot, starting on the side that faces away from the tree's middle.
+// The way that leads from a knot away from the tree's middle.
+pub fn outward(knot: Point) -> Point { knot.minus(Point(0.0, -200.0)).unit() }
+
+// Rings of places round a knot, starting on its outward side.
 fn choices(knot: Point, width: F64) -> List<Area> {
-  outward = knot.minus(Point(0.0, -200.0)).unit()
   turns = [0.0, 30.0, -30.0, 60.0, -60.0, 90.0, -90.0, 120.0, -120.0, 150.0, -150.0, 180.0]
   [28.0, 44.0, 62.0, 84.0, 110.0, 140.0].flat_map(gap => {
     turns.map(turn => {
-      way = outward.turned(turn)
+      way = outward(knot).turned(turn)
       offset = Point(way.x * (gap + width / 2.0), way.y * (gap + tag_height / 2.0))
       Area { center: knot.plus(offset), width, height: tag_height }
     })
@@ -59,8 +61,8 @@ pub fn kept_clear(limb: Limb, summer: Summer) -> List<Area> {
 }
 
 // Each tag takes the nearest clear place, or else the least crowded.
-pub fn tags_for(branches: [Limb], summer: Summer) -> List<Tag> {
-  var taken = branches.flat_map(limb => kept_clear(limb, summer))
+pub fn tags_for(branches: [Limb], summer: Summer, signs: [Area] = []) -> List<Tag> {
+  var taken = branches.flat_map(limb => kept_clear(limb, summer)) + signs
   var tags = List<Tag>()
   for limb in branches {
     if not limb.is_tip or limb.wood == :plain { continue }
