@@ -44,36 +44,35 @@ pub fn footprint(knot: Point, area: Area) -> List<Area> {
   beads(knot, area) + [Area { ..area, width: area.width + 6.0, height: area.height + 6.0 }]
 }
 
-const widest_gap = 160.0
-
-// Rings of places round a marker, starting on the side that's `facing`. All are on the page.
-fn choices(knot: Point, facing: Point, size: Point) -> List<Area> {
+// A ring of places round a marker, starting on the side that's `facing`. All are on the page.
+fn ring(knot: Point, facing: Point, size: Point, radius: F64) -> List<Area> {
   slack = Area { ..page, width: page.width - size.x, height: page.height - size.y }
-  [10.0, 28.0, 50.0, 80.0, 115.0, widest_gap].flat_map(gap => {
-    List.filled_by(24, i => {
-      way = facing.turned(15.0 * F64((i + 1) / 2 * [1, -1][i % 2]))
-      along = way.times(1.0 / way.x.abs().max_ignoring_nan(way.y.abs()))
-      offset = Point(along.x * (reach + gap + size.x / 2.0), along.y * (reach + gap + size.y / 2.0))
-      Area { center: eyelet(knot.plus(offset), slack), width: size.x, height: size.y }
-    })
+  List.filled_by(24, i => {
+    way = facing.turned(15.0 * F64((i + 1) / 2 * [1, -1][i % 2]))
+    along = way.times(1.0 / way.x.abs().max_ignoring_nan(way.y.abs()))
+    offset = Point(along.x * (radius + size.x / 2.0), along.y * (radius + size.y / 2.0))
+    Area { center: eyelet(knot.plus(offset), slack), width: size.x, height: size.y }
   })
 }
 
-// The best spot is clear and close, and isn't next to one of the `rivals`, whose label it would
-// seem.
+// The best spot is clear and close, and no nearer to any of the `rivals` than to its own knot.
 pub fn best(knot: Point, facing: Point, size: Point, taken: [Area], rivals: [Point]) -> Spot {
-  range = reach + widest_gap + size.x
-  near = taken.filter(other => distance(knot, other) < 1.42 * range)
-  spots = choices(knot, facing, size).map(area => {
-    crossed = beads(knot, area).sum(bead => crowding(bead, near))
+  var found: Spot? = none, least = F64.max_value()
+  for gap in [10.0, 28.0, 50.0, 80.0, 115.0, 160.0] {
+    radius = reach + gap
+    if least <= radius { break }
+    range = Area { center: knot, width: 2.0 * (radius + size.x), height: 2.0 * (radius + size.y) }
+    near = taken.filter(other => range.overlap(other) > 0.0)
+    for area in ring(knot, facing, size, radius) {
+      // A name that's covered does more harm than a string that passes behind something.
+      covered = 4 * crowding(area, near)
+      own = distance(knot, area)
+      if F64(covered) + own >= least { continue }
+      fault = covered + beads(knot, area).sum(bead => crowding(bead, near))
+      cost = F64(fault) + own + 30.0 * F64(rivals.count(rival => distance(rival, area) < own))
+      if cost < least { (found, least) = (Spot { area, fault }, cost) }
+    }
+  }
 
-    // A string that passes behind something does less harm than a name that's covered.
-    Spot { area, fault: 4 * crowding(area, near) + crossed }
-  })
-
-  spots.min_by(spot => {
-    own = distance(knot, spot.area)
-    nearer = rivals.count(rival => distance(rival, spot.area) < own)
-    F64(spot.fault) + own + 30.0 * F64(nearer)
-  }) else never
+  found else panic("the first ring has a spot")
 }

@@ -23,7 +23,7 @@ fn shared_length(a: F64, a_length: F64, b: F64, b_length: F64) -> F64 {
   (high - low).max_ignoring_nan(0.0)
 }
 
-fn Area.overlap(self, other: Area) -> F64 {
+pub fn Area.overlap(self, other: Area) -> F64 {
   shared_length(@center.x, @width, other.center.x, other.width)
     * shared_length(@center.y, @height, other.center.y, other.height)
 }
