@@ -132,6 +132,13 @@ pub fn lines(job: Job, before: Summer, after: Summer) -> List<Line> {
 
 // The requests that are filled in one of these summers and not in the other.
 pub fn swayed(requests: [Request], before: Summer, after: Summer) -> List<Request> {
+  claim every request: Request {
+    (was, will_be) = (before.apples(request.variety), after.apples(request.variety))
+    result.has(request)
+      == (requests.has(request)
+        and (was < request.wanted <= will_be or will_be < request.wanted <= was))
+  }
+
   requests.filter(request => request.is_filled_by(before) != request.is_filled_by(after))
 }
 

@@ -1,5 +1,6 @@
 // What favors buy, and how many there are to spend.
 import ./game { Autumn }
+import ./garden { last_year }
 import ./requests { Round }
 import ./tree { Tree }
 
@@ -36,5 +37,8 @@ pub fn Spending.total(self) -> Size { Int(@hands) + @loads + @advice }
 
 // The favors that these years left over. `rounds` has the requests of each page of the album.
 pub fn kept(rounds: [Round], album: [Autumn]) -> Int {
-  rounds.sum(round => round.filled) - album.sum(autumn => autumn.spent.total())
+  require rounds.size <= last_year and album.size <= last_year
+  claim never panics
+
+  rounds.sum(round => Int(round.filled)) - album.sum(autumn => Int(autumn.spent.total()))
 }

@@ -7,7 +7,7 @@ import ./growth
 import ./harvest { Summer }
 import ./jobs { Job }
 import ./referee
-import ./requests { Request }
+import ./requests { Request, Round }
 import ./tree { Tree }
 import ./varieties { Variety, twelve }
 
@@ -54,7 +54,7 @@ pub type Game {
   }
   claim referee.are_in_order(@purchases, @days.size)
   // No favor was ever spent before it had been earned.
-  claim referee.is_solvent(@garden, @album, @purchases.size + (@advice?.paid else 0))
+  claim referee.foul_in_favors(@garden, @album, @purchases.size + (@advice?.paid else 0)) is none
   // Nothing changes the garden, or a page that's in the album.
   claim every method { @garden == old @garden and @album.starts_with(old @album) }
 
@@ -89,7 +89,16 @@ pub fn Game.root_sap(self) -> Size { @garden.root_sap(@year()) + compost_sap * @
 pub fn Game.forecast(self, tree: Tree) -> Summer { harvest.summer(tree, @root_sap()) }
 
 // This year's requests, which stand from the start of its winter until its harvest.
-pub fn Game.requests(self) -> List<Request> { requests.after(@garden, @album[..@year() - 1]) }
+pub fn Game.requests(self) -> List<Request> {
+  // They go by the tree as the winter found it, and by the year's sap without compost.
+  claim if @is_winter {
+    result == requests.choose(harvest.summer(@untended, @garden.root_sap(@year())), @rounds())
+  }
+
+  requests.after(@garden, @album[..@year() - 1])
+}
+
+pub fn Game.rounds(self) -> List<Round> { requests.rounds(@garden, @album) }
 
 pub fn Game.gifts(self) -> List<Variety> { @garden.gifts(@year(), @untended) }
 
@@ -154,11 +163,23 @@ pub fn Game.work(edit self, job: Job) -> Bool {
 }
 
 fn Game.spending(self) -> Spending {
+  claim never panics
+  claim result.hands == @bought(:hand) and result.loads == @bought(:compost)
+  claim result.total() == @purchases.size + (@advice?.paid else 0)
+
   Spending { hands: u8(@bought(:hand)), loads: u8(@bought(:compost)), advice: @advice?.paid else 0 }
 }
 
 pub fn Game.favors(self) -> Size {
-  favors.kept(requests.rounds(@garden, @album), @album) - @spending().total()
+  // They're the requests that were filled, less all that was spent, and never fewer than none.
+  claim never panics
+  claim result
+    == @rounds().sum(round => round.filled)
+      - @album.sum(autumn => autumn.spent.total())
+      - @purchases.size
+      - (@advice?.paid else 0)
+
+  favors.kept(@rounds(), @album) - @spending().total()
 }
 
 pub fn Game.obstacle_to(self, help: Help) -> Obstacle? {
@@ -168,6 +189,23 @@ pub fn Game.obstacle_to(self, help: Help) -> Obstacle? {
 }
 
 pub fn Game.buy(edit self, help: Help) -> Bool {
+  spec most = if help == :hand { 1 } else { 2 }
+  claim result == (old @is_winter and old @favors() > 0 and old @bought(help) < most)
+  claim result or identical(self, old self)
+
+  // It costs one favor and no day, and changes nothing but this winter's days or this summer's sap.
+  claim if result {
+    @favors() == old @favors() - 1
+      and @days_left() == old @days_left() + Int(help == :hand)
+      and @root_sap() == old @root_sap() + (if help == :compost { 12 } else { 0 })
+      and identical(self, Game { ..old self, purchases: @purchases })
+      and @requests() == old @requests()
+  }
+
+  claim if result {
+    @purchases == old @purchases + [Purchase { help, after_days: u8(@days.size) }]
+  }
+
   if @obstacle_to(help) is not none { return false }
   @purchases.push(Purchase { help, after_days: u8(@days.size) })
   true
@@ -186,6 +224,21 @@ pub fn Game.obstacle_to_advice(self) -> Silence? {
 
 // Pays for a suggestion that has been made.
 pub fn Game.pay_for_advice(edit self) -> Bool {
+  spec is_free = (old @advice) is none
+    or (old @advice) is some(last)
+      and last.tree == old @tree()
+      and last.from_roots == old @root_sap()
+  claim result == (old @days_left() > 0 and (is_free or old @favors() > 0))
+  claim result or identical(self, old self)
+  claim if result {
+    @favors() == old @favors() - Int(not is_free)
+      and @favors() == old @favors() - old @price_of_advice()
+      and @advice is some(now)
+      and now.tree == @tree()
+      and now.from_roots == @root_sap()
+      and identical(self, Game { ..old self, advice: @advice })
+  }
+
   if @obstacle_to_advice() is not none { return false }
   paid = @spending().advice + @price_of_advice()
   @advice = Advice { tree: @tree(), from_roots: u16(@root_sap()), paid }
@@ -204,6 +257,7 @@ pub fn Game.undo(edit self) {
     @days == (old @days)[..max(old @days.size - 1, 0)] and @purchases == old @purchases
   }
 
+  claim @favors() == old @favors() + Int(old @is_latest_a_purchase())
   claim @garden == old @garden and @untended == old @untended
   claim @album == old @album and @is_winter == old @is_winter and @advice == old @advice
 
@@ -216,6 +270,15 @@ pub fn undo_restores(game: Game, job: Job) -> Bool {
 
   var changed = game
   if changed.work(job) { changed.undo() }
+  changed == game
+}
+
+// And so is this: Undo gives back the favor, and takes away what it bought.
+pub fn undo_refunds(game: Game, help: Help) -> Bool {
+  claim result
+
+  var changed = game
+  if changed.buy(help) { changed.undo() }
   changed == game
 }
 
@@ -250,12 +313,30 @@ pub fn Game.ripen(edit self) {
     }
   }
 
+  // Its requests are the winter's, and each that was forecast to be filled earns a favor.
+  claim @requests() == old @requests()
+  claim if old @is_winter {
+    asked = old @requests()
+    forecast = (old self).forecast(old @tree())
+    @rounds()
+      == old @rounds() + [Round { requests: asked, filled: requests.count_filled(asked, forecast) }]
+  }
+
+  claim if old @is_winter {
+    @favors()
+      == old @favors() + requests.count_filled(old @requests(), (old self).forecast(old @tree()))
+  }
+
   claim not @is_winter and @year() == old @year() and @garden == old @garden
 
   if not @is_winter { return }
   autumn = Autumn { tree: @tree(), from_roots: u16(@root_sap()), spent: @spending() }
   proof referee.fair_days_could_leave(@start(), @days)
   prove referee.foul_in(@garden, @album.size + 1, @album.last(), autumn) is none
+
+  // The proof needs this call, since it can't otherwise tell that the rounds can be worked out.
+  _ = @rounds()
+  proof referee.stays_solvent(@garden, @album, autumn)
   @untended = growth.after(autumn.summer())
   @days = []
   @purchases = []
@@ -268,6 +349,12 @@ pub fn Game.begin_winter(edit self) {
   claim @is_winter == (old @is_winter or (@album.size < last_year and not old @is_won()))
   claim @garden == old @garden and @untended == old @untended
   claim @days == old @days and @album == old @album
+  claim @favors() == old @favors()
+
+  // Whatever was bought before, a new winter has four days, its own year's sap and free advice.
+  claim if @is_winter and not old @is_winter {
+    @days_left() == 4 and @root_sap() == @garden.root_sap(@year()) and @advice is none
+  }
 
   if not @is_over() { @is_winter = true }
 }

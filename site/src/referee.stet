@@ -6,7 +6,7 @@ import ./game { Autumn, Day, days_per_winter }
 import ./garden { Garden, Year, last_year }
 import ./growth
 import ./jobs { Job }
-import ./requests
+import ./requests { Round }
 import ./tree { Tree }
 import ./varieties { Variety, twelve }
 
@@ -68,7 +68,7 @@ pub fn Start.could_leave(self, tree: Tree, job_count: Int) -> Bool {
     and tree.branches.all(branch => @has_wood(branch?.wood else :plain))
 }
 
-pub type Foul = wrong_sap | impossible_tree
+pub type Foul = wrong_sap | impossible_tree | in_debt
 
 // What's wrong with a page of the album, if anything. It needs its own year's sap, and a tree that
 // one winter could have made from the page before, with the help that it paid for.
@@ -97,14 +97,20 @@ pub fn are_in_order(purchases: [Purchase], job_count: Int) -> Bool {
   }
 }
 
-// Says that every winter paid its way out of the autumns before it. `spent_since` is what has gone
-// since the last page.
-pub fn is_solvent(garden: Garden, album: [Autumn], spent_since: Int) -> Bool {
+// Says that no winter spent more favors than the autumns before it had left. `spent_since` is what
+// has gone since the last page.
+pub fn pays_its_way(rounds: [Round], album: [Autumn], spent_since: Int) -> Bool {
+  require rounds.size == album.size <= last_year
+
+  spent_since <= favors.kept(rounds, album) and every i in 0..album.size {
+    album[i].spent.total() <= favors.kept(rounds[..i], album[..i])
+  }
+}
+
+pub fn foul_in_favors(garden: Garden, album: [Autumn], spent_since: Int) -> Foul? {
   require album.size <= last_year
 
-  rounds = requests.rounds(garden, album)
-  spent_since <= favors.kept(rounds, album)
-    and every i, autumn in album { autumn.spent.total() <= favors.kept(rounds[..i], album[..i]) }
+  if pays_its_way(requests.rounds(garden, album), album, spent_since) { none } else { :in_debt }
 }
 
 pub fn is_win(autumn: Autumn) -> Bool {
@@ -123,6 +129,22 @@ pub proof fn fair_days_could_leave(start: Start, days: [Day]) {
     fair_days_could_leave(start, earlier)
     alters_one(start, earlier.last()?.tree else start.tree, day.tree, day.job.place(), place_count)
   }
+}
+
+// A page that spent only what there was adds its round to the others, and leaves nothing owed.
+pub proof fn stays_solvent(garden: Garden, album: [Autumn], autumn: Autumn) {
+  require album.size < last_year
+    and pays_its_way(requests.rounds(garden, album), album, autumn.spent.total())
+
+  spec longer = album + [autumn]
+  spec earlier = requests.rounds(garden, album)
+  spec round = requests.round_of(garden, album, earlier, autumn)
+  claim requests.rounds(garden, longer) == earlier + [round]
+  claim favors.kept(requests.rounds(garden, longer), longer)
+    == favors.kept(earlier, album) + round.filled - autumn.spent.total()
+  claim pays_its_way(requests.rounds(garden, longer), longer, 0)
+
+  requests.rounds_stand(garden, album, longer, album.size)
 }
 
 spec fn Start.altered_before(self, tree: Tree, end: Int) -> Int {

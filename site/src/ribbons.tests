@@ -1,3 +1,4 @@
+import ./requests
 import ./tree { Tree }
 
 // An autumn in which each of these has a limb to itself, and sap to spare.
@@ -7,7 +8,7 @@ fn autumn_of(woods: [Variety]) -> Autumn {
   Autumn { tree, from_roots: 200 }
 }
 
-fn rounds_filling(counts: [Size]) -> List<Round> {
+fn rounds_filling(counts: [requests.Filled]) -> List<Round> {
   counts.map(filled => Round { requests: [], filled })
 }
 
