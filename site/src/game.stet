@@ -331,6 +331,8 @@ pub fn Game.ripen(edit self) {
 
   if not @is_winter { return }
   autumn = Autumn { tree: @tree(), from_roots: u16(@root_sap()), spent: @spending() }
+
+  // The new page passes the check that a saved game goes through.
   proof referee.fair_days_could_leave(@start(), @days)
   prove referee.foul_in(@garden, @album.size + 1, @album.last(), autumn) is none
 

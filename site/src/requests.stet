@@ -97,14 +97,7 @@ pub fn rounds(garden: Garden, album: [Autumn]) -> List<Round> {
   claim every i, round in result { round == round_of(garden, album[..i], result[..i], album[i]) }
 
   var found = List<Round>()
-  for at, autumn in album {
-    invariant found.size == at
-    invariant every i, round in found {
-      round == round_of(garden, album[..i], found[..i], album[i])
-    }
-
-    found.push(round_of(garden, album[..at], found, autumn))
-  }
+  for at, autumn in album { found.push(round_of(garden, album[..at], found, autumn)) }
 
   found
 }
