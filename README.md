@@ -58,10 +58,22 @@ them. `stet prove` proves them for all inputs, for calls that return.
 
 These are proved too:
 
-- **Jobs.** A winter has at most four. One is accepted just when there's a day left, you have the
-  wood for it, and the tree allows it. It leaves the tree that its preview had, and changes no branch
-  but the one that it names and those on it. A refused job costs nothing, and Undo gives back the
-  game exactly as it was.
+- **Jobs.** A winter has at most four, or five with a hand. One is accepted just when there's a day
+  left, you have the wood for it, and the tree allows it. It leaves the tree that its preview had,
+  and changes no branch but the one that it names and those on it. A refused job costs nothing. Undo,
+  straight after a job or a purchase, gives back the game exactly as it was.
+- **Requests** are chosen, ordered and sized as "How to play" says, and no move changes them during
+  their year. Those that autumn fills are exactly those that the forecast had filled when the winter
+  ended, and no later year changes them. A tree that's left alone fills none. A plan lists just those
+  that its job would turn from short to filled, or back. That the page words each rightly is only
+  tested.
+- **Favors** are always the requests that you've filled, less what you've spent and not undone, and
+  never fewer than none. A hand or a load is sold just when it's winter, you have a favor and you're
+  under its limit. It takes one favor, and adds a day or 12 sap. Advice is charged for as "How to
+  play" says, and Undo never gives it back. That the page shows no suggestion without charging, and
+  charges nothing when no job would help, is only tested.
+- **What you buy** changes no earlier page. Each new winter has four days, its own year's sap and a
+  free suggestion. What compost makes sprout does stay on the tree.
 - **Plans.** A plan has a line for every tip of the twelve that would wither with its job and not
   without it, and for every one that would wither without it and lives with it. Each has the tip's
   variety, branch and planned sap. No other tip is called doomed or saved, and so neither is one
@@ -70,9 +82,9 @@ These are proved too:
 - **Wood.** A neighbor's twig can be grafted once in a winter, and a cutting any number of times.
   Either serves as a bridge, even once it's grafted. A twig isn't brought before its year or while
   it's on the tree, and otherwise is left out only when three others fill the basket.
-- **The harvest** is the forecast for the tree as you left it, with that year's sap. It goes in the
-  album, and no move changes an earlier page. Each of the twelve counts as tasted, once, just when
-  some page bore it.
+- **The harvest** is the forecast for the tree as you left it, with that year's sap and compost. It
+  goes in the album, and no move changes an earlier page. Each of the twelve counts as tasted, once,
+  just when some page bore it.
 - **The next winter** finds the tree as that summer leaves it. A tip withers just when it starves
   for the second summer running, and a branch sprouts just as "What was decided" says below. A tip
   that bore is never lost to a summer. The tips that are forecast to wither are exactly those that
@@ -80,7 +92,7 @@ These are proved too:
 - **The end.** The game is won just when all twelve bear in one autumn. Another winter can begin
   unless it's won or that was the twelfth.
 - **Starting again.** No handler starts a new tree unless it found the game that it means to replace
-  untouched, or got a yes to a question that's marked as destructive. Only the four moves and
+  untouched, or got a yes to a question that's marked as destructive. Only the six moves and
   starting again write the saved game, and all through one function. That this function refuses any
   other game than the one you saw is only tested. This rests on Stet's model of a page, which is
   experimental.
@@ -91,18 +103,20 @@ A saved game is refused unless all of this holds. It's proved that every move ke
 that was really played passes, and that the check can't panic.
 
 - Every tree in it is joined as the second rule says.
-- It has at most twelve autumns, each with its own year's sap, and nothing comes after a win.
+- It has at most twelve autumns, each with its own year's sap and the compost that it paid for, and
+  nothing comes after a win.
+- No winter spent a favor that an earlier autumn hadn't earned, or bought over the limits.
 - The winter's tree is the one that the last summer left, or the garden's first.
 - Each of this winter's jobs was allowed, with the wood that you had, and left the tree that's saved
-  with it.
-- An autumn's tree has at most four branches that are new or altered since its winter began, and no
-  branch of a variety that you didn't have.
+  with it. Its purchases are in order among them, and a fifth job came after the hand.
+- An autumn's tree has at most four branches that are new or altered since its winter began, or five
+  if it paid for a hand, and no branch of a variety that you didn't have.
 
 An earlier winter's jobs aren't saved, so they can't be played again. A page of the album that was
 edited by hand within those limits is loaded, as with a fifth pruning, a bridge that you lacked or a
-tied trunk.
+tied trunk. So is a game that has been edited to forget what its advice cost.
 
-The check works out each year's sap and growth again. So retuning them would refuse games that
+The check works out each year's sap, growth and requests again. So retuning them would refuse games that
 people have saved, and `stet check` stops such a change until it's accepted.
 
 ### Only tested
@@ -112,18 +126,22 @@ people have saved, and `stet check` stops such a change until it's accepted.
   and is compared on generated trees, with bridges and ties.
 - The first tree, the year in which each twig is due, the order of the basket, and the wishes.
 - The advice, the places that are offered for a twig, the autumn's news and the ribbons.
-- That a saved game reads back as it was written, including one from an earlier version.
+- That a saved game reads back as it was written, including two from earlier versions. A game from
+  before there were requests has spent nothing, and its favors are worked out from its album.
 - All that the page shows, and the rest of what it does. The proofs stop at the values that it's
   drawn from. One test sets each branch's card beside the numbers on the tree, one plays the same
   game by mouse and by keyboard, and two measure the page on phones and tablets.
 - That the page's plans and marks agree with summers that are really played, on sample trees.
+- That the tree names just the branches that a card does, and that on sample trees, up to the
+  fullest, those names and a phone's tags keep off each other and off the numbers.
 - That Tab brings each branch into sight. The focus ring is tested by the style sheet's rules, and
   that outlines pass under name tags by the order of drawing. Neither test sees pixels.
 - That a move is refused when another tab has changed the game, that what has closed stays closed,
   and that spring always ends.
-- That the game can be won. Following the advice wins at least nine of twelve sample gardens.
-  With today's numbers, a search outside this project found a win for each of the million gardens
-  that the page can deal, and `Game` accepted them all. No test repeats that search.
+- That the game can be won. Doing all that the neighbor would suggest, if advice were free, wins at
+  least nine of twelve sample gardens. With today's numbers, a search outside this project found a
+  win, with no favors spent, for each of the million gardens that the page can deal, and `Game`
+  accepted them all. No test repeats that search.
 
 ## What was decided where the brief is silent
 
@@ -150,8 +168,11 @@ people have saved, and `stet check` stops such a change until it's accepted.
 - A suggestion is saved, even a free one. So it counts as a move, and "New tree" asks first after it.
 - Advice can't be asked for with no day left, or when it would cost a favor that you lack, even if
   the answer would be that no job helps.
-- On a phone the name tags are larger. A marker there has room for the tip's sap alone, and the key
-  says so. A drawing that's saved from a phone is the same as any other.
+- On a phone the name tags are nearly twice as large. A name that has no room near its tip is cut to
+  four letters, as in "Lamp.", and a plain tip still has no tag. A marker there has room for the tip's
+  sap alone, and the key says so. A drawing that's saved from a phone is the same as any other.
+- A branch's card names the others at its fork, so the tree does too. A branch that a plan would
+  prune is named at its outline.
 - The three apples that you most want are drawn from the six delicate ones for each new tree.
 - The game ends when all twelve bear together, or with the twelfth autumn.
 - The album needn't be proof against editing by hand, beyond what's checked when a game is read.
@@ -162,9 +183,10 @@ people have saved, and `stet check` stops such a change until it's accepted.
 ## The code
 
 It's all in site/src. The rules have no vars or views: `varieties`, `joins`, `frame`, `tree`, `sap`,
-`harvest`, `growth`, `jobs`, `garden` and `game`, each of which builds on those before it. `referee`
-says what could have happened in a game, for `game`'s claims, and `changes` what a plan says. `play`
-keeps the game and `bench` what you have in hand. `picture` draws the tree, and `app` is the page.
+`harvest`, `growth`, `jobs`, `garden` and `game`, each of which builds on those before it. `requests`
+and `favors` work out the neighbors' side from the album. `referee` says what could have happened in
+a game, for `game`'s claims, and `changes` what a plan says. `play` keeps the game and `bench` what
+you have in hand. `picture` draws the tree, and `app` is the page.
 
 The page uses Stet's look, icons, tabs, dialog, toasts, tooltips and extra/zoomable. It leaves three
 parts that might have fitted:
