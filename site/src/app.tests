@@ -29,6 +29,8 @@ test "every page fits a phone, where a finger can graft" {
     expect not tab.overflows_horizontally(css("html"))
   }
 
+  // The twig is where "On to winter" was, and a tap there at once would be taken for a double tap.
+  wait(1s)
   tab.tap("Pick up Satchel")
   tab.tap(marker(10))
   tab.tap("Do it (1 day)")
