@@ -57,8 +57,10 @@ pub live summer = if @hand is :planning(job) and play.current.try_out(job) is so
 // The branches that the open card names, beginning with the one that it's about.
 pub live mentioned: List<Place> = match @hand {
   :looking(place) => [place] + rivals_of(place).filter(rival => play.summer.tree.has(rival))
-  :planning(job) =>
-    [job.place()] + changes.lines(job, play.summer, @summer).filter_map(line => line.named_place())
+  :planning(job) => {
+    tips = changes.lines(job, play.summer, @summer).filter_map(line => line.named_place())
+    [job.place()] + tips.filter(tip => tip != job.place())
+  }
   :empty | :holding(_) => []
 }
 

@@ -21,6 +21,13 @@ test "a plan's branch is named on the tree until the plan closes" with test_tabs
   expect signs_shown(tab) == []
 }
 
+test "a tip that its own tie would doom is named once" with test_tabs {
+  tab = open_game(lean_ladybird(11))
+  plan(tab, :tie(11))
+  expect tab.has_text(css(".effects"), "Ladybird at A12 will wither")
+  expect signs_shown(tab) == ["A12"]
+}
+
 test "a branch's card has its rivals named too" with test_tabs {
   tab = open_game(first_winter())
   tab.click(marker(5))
