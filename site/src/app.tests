@@ -161,3 +161,18 @@ test "the page's style sheet takes the ring from nothing that Tab reaches" {
     }
   }
 }
+
+test "with requests, purchases and a reason for each refusal, nothing is wider than its box" {
+  set_time_limit(120s)
+
+  tab = open_phone(helpers.third_winter(), each(320, 390, 1024))
+  for control in [
+    "Buy a helping hand", "Buy compost", ask_button(), "Do it (1 day)", marker(16), "Prune",
+  ] {
+    wait(1s)
+    tab.tap(control)
+    expect_fit(tab)
+  }
+
+  expect tab.is_disabled(ask_button()) and tab.count(css(".swayed")) == 1
+}
