@@ -1,9 +1,6 @@
 // The name tags on a phone, where the picture is so small that they're drawn nearly twice as large.
 import ./curves { Point }
-import ./frame
-import ./growth
 import ./harvest { Summer }
-import ./jobs
 import ./limbs { Limb }
 import ./spots
 import ./tags { Area, Tag, square }
