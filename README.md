@@ -26,6 +26,12 @@ open, the tree shows the name of each branch that it mentions. If you're stuck, 
 looks only one job ahead. Then let the tree grow. Each autumn brings a labeled harvest, and a drawing
 for the album that you can save as an SVG file. The almanac explains the rest.
 
+**At a fork,** a graft takes off all that grows there, unless you tick "Keep what grows on it". Then
+the twig replaces just the fork's own branch and any bridge at its foot, and every branch that it
+carries stays just as it was. The twig has to knit with those that it touches, or with their bridges.
+If it wouldn't, or if nothing would change, the box is disabled and says why. Each new plan starts
+unticked, and choosing another bridge leaves the tick unless nothing would then change.
+
 **Requests.** Each winter the neighbors ask for two of the twelve that grow on the tree as the winter
 finds it, or for fewer if fewer grow there. Those never asked for come first, then those asked for
 longest ago, and ties go by the shelf's order. They want one apple more than the tree would bear if
@@ -153,6 +159,10 @@ people have saved, and `stet check` stops such a change until it's accepted.
   a poor join low down leaves less for every fork above it, if the branch has a rival at its fork.
   A branch with no rival loses nothing by its join, even through a bridge.
 - A graft that wouldn't take is refused with the reason, and costs neither the twig nor the day.
+- The second rule holds above a twig as well as below it. So a fork's branches can't be kept if one
+  that grows straight from it wouldn't knit with the twig, and no bridge is added or changed to help.
+  Kept branches pull by their joins with the new wood.
+- A ticked plan that another tab makes impossible closes. It never turns into one that cuts.
 - Apart from the tips that it dooms or saves, a plan goes by each variety's best-fed tip. A tip that
   will wither with the job or without it isn't listed as doomed.
 - A dying tip stays crossed out while its place is offered to a twig, though the number there is
