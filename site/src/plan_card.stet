@@ -35,15 +35,14 @@ pub view PlanCard(job: Job) {
 
 fn purpose(job: Job, tree: Tree) -> Text {
   place = job.place()
+  carried = tree.count_carried(place)
   match job {
     :tie(_) => "A stone halves its height, and stops it from sprouting."
     :untie(_) => "It springs back to its full height, and can sprout again."
     _ if not tree.has(place) => "The twig goes on a bare bud, so nothing comes off."
     _ if tree.is_tip(place) => "{words.branch(tree, place)} comes off."
-    else => {
-      carried = tree.count_carried(place).with_noun("branch", "branches")
-      "{words.branch(tree, place)} comes off, with the {carried} on it."
-    }
+    _ if carried == 1 => "{words.branch(tree, place)} comes off, with the branch on it."
+    else => "{words.branch(tree, place)} comes off, with the {carried} branches on it."
   }
 }
 

@@ -2,7 +2,7 @@ import random
 import test_tabs { css }
 import ./frame
 import ./game { Game }
-import ./helpers { careless_game, possible_jobs, taken_by_summer }
+import ./helpers { careless_game, possible_jobs, taken_by_summer, third_winter }
 import ./page_helpers { first_winter, grow, lean_ladybird, marker, open_game, plan }
 
 with test_tabs
@@ -61,6 +61,12 @@ test "a dying tip that's cut off, or grafted over with its own wood, isn't saved
   tab.click("Take a cutting of Ladybird")
   tab.click(marker(4))
   expect tab.is_visible("Do it (1 day)") and tab.count(css(".effects li")) == 0
+}
+
+test "a fork's only branch isn't counted" {
+  tab = open_game(third_winter())
+  plan(tab, each(Job.prune(4), :graft(4, :thunderhead, none)))
+  expect tab.texts(css(".purpose")) == ["Plain fork A1 comes off, with the branch on it."]
 }
 
 // What a plan should say of life and death, found by playing the summer with the job and without.
