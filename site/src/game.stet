@@ -104,7 +104,7 @@ pub fn Game.gifts(self) -> List<Variety> { @garden.gifts(@year(), @untended) }
 
 // The neighbors' twigs that haven't been used yet.
 pub fn Game.basket(self) -> List<Variety> {
-  @gifts().filter(gift => not @days.any(day => day.job is :graft(_, twig, _) and twig == gift))
+  @gifts().filter(gift => not @days.any(day => day.job.twig() == gift))
 }
 
 // What has had a summer on the tree gives as many cuttings as are wanted.
@@ -138,7 +138,7 @@ pub fn Game.try_out(self, job: Job) -> Tree? {
   claim result == if @allows(job) { job.done_to(@tree()) } else { none }
 
   if @days_left() == 0 { return none }
-  if job is :graft(_, twig, bridge) {
+  if job is :graft(_, twig, bridge) | :splice(_, twig, bridge) {
     if not @twigs().has(twig) { return none }
     if bridge is some(piece) and not @bridges().has(piece) { return none }
   }

@@ -42,6 +42,25 @@ test "a gift still serves as a bridge once it has been grafted, and bridging doe
   expect game.basket() == [:satchel]
 }
 
+test "a splice uses up a gift as any graft does, and needs wood that the gardener has" {
+  var game = new_game()
+  expect not game.work(:splice(1, :thunderhead, none))
+  expect not game.work(:splice(1, :satchel, :thunderhead))
+  expect game.work(:splice(1, :satchel, :plain)) and game.days_left() == 3
+  expect game.basket() == [:lamplighter, :ladybird]
+  expect not game.work(:splice(2, :satchel, none)) and not game.work(:graft(2, :satchel, none))
+  game.undo()
+  expect game == new_game()
+}
+
+test "wood that's only in a fork gives cuttings and is asked for, and isn't brought again" {
+  var game = new_game()
+  expect game.work(:splice(1, :ladybird, none))
+  pass_year(edit game)
+  expect game.cuttings() == [:ladybird] and not game.basket().has(:ladybird)
+  expect game.requests() == [Request { variety: :ladybird, wanted: 1 }]
+}
+
 test "nothing can be done in autumn, and a harvest isn't picked twice" {
   var game = new_game()
   expect game.work(:prune(4))
@@ -117,8 +136,9 @@ test "a game that's really played reads back after every move" (
 fn possible_jobs(game: Game, place: frame.Place) -> List<Job> {
   var jobs: List<Job> = [:tie(place), :untie(place), :prune(place)]
   for twig in game.twigs() {
-    jobs.push(:graft(place, twig, none))
+    jobs.extend([Job.graft(place, twig, none), :splice(place, twig, none)])
     jobs.extend(game.bridges().map(piece => Job.graft(place, twig, piece)))
+    jobs.extend(game.bridges().map(piece => Job.splice(place, twig, piece)))
   }
 
   jobs.filter(job => game.try_out(job) is not none)

@@ -4,16 +4,24 @@ import ./joins
 import ./tree { Branch, Tree }
 import ./varieties { Variety }
 
+// A splice is a graft at a fork that keeps what grows on it.
 pub type Job =
   | graft(place: Place, twig: Variety, bridge: Variety?)
+  | splice(place: Place, twig: Variety, bridge: Variety?)
   | prune(Place)
   | tie(Place)
   | untie(Place)
 
 pub fn Job.place(self) -> Place {
   match self {
-    :graft(place, _, _) | :prune(place) | :tie(place) | :untie(place) => place
+    :graft(place, _, _) | :splice(place, _, _) | :prune(place) | :tie(place) | :untie(place) =>
+      place
   }
+}
+
+// The twig that a job uses up, if it's a graft of either kind.
+pub fn Job.twig(self) -> Variety? {
+  if self is :graft(_, twig, _) | :splice(_, twig, _) { twig } else { none }
 }
 
 // A bud is an empty place at a fork, beside a branch that's still there.
@@ -27,6 +35,7 @@ pub fn is_site(tree: Tree, place: Place) -> Bool {
 }
 
 // A graft needs a branch or a bud, and pieces that knit, and has to differ from what's there.
+// A splice needs a fork, and each branch that grows from that has to take on the twig.
 pub spec fn Job.is_allowed_on(self, tree: Tree) -> Bool {
   if @place() == trunk { return false }
   match self {
@@ -35,6 +44,20 @@ pub spec fn Job.is_allowed_on(self, tree: Tree) -> Bool {
       is_there_already = tree.is_tip(place)
         and tree.branches[place] == Branch { wood: twig, bridge }
       tree.is_fork(below(place)) and joins.takes(stock, bridge, twig) and not is_there_already
+    }
+    :splice(place, twig, bridge) => {
+      stock = tree.wood(below(place)) else return false
+      knits_above = every above in 1..frame.place_count {
+        if below(above) == place and tree.branches[above] is some(branch) {
+          joins.takes(twig, branch.bridge, branch.wood)
+        }
+      }
+
+      is_there_already = tree.branches[place] == Branch { wood: twig, bridge }
+      tree.is_fork(place)
+        and joins.takes(stock, bridge, twig)
+        and knits_above
+        and not is_there_already
     }
     :prune(place) => tree.has(place)
     :tie(place) => tree.is_tip(place) and tree.branches[place]?.is_tied == false
@@ -47,7 +70,7 @@ pub spec fn Job.leaves(self, tree: Tree, place: Place) -> Branch? {
   was = tree.branches[place]
   is_named = place == @place()
   match self {
-    :graft(_, twig, bridge) if is_named => Branch { wood: twig, bridge }
+    :graft(_, twig, bridge) | :splice(_, twig, bridge) if is_named => Branch { wood: twig, bridge }
     :graft(base, _, _) | :prune(base) if is_named or frame.carries(base, place) => none
     :tie(_) if is_named => was.map(branch => Branch { ..branch, is_tied: true })
     :untie(_) if is_named => was.map(branch => Branch { ..branch, is_tied: false })
@@ -67,7 +90,7 @@ pub fn Job.done_to(self, tree: Tree) -> Tree? {
     every place in 0..frame.place_count {
       not after.has(place)
         or after.wood(place) == tree.wood(place)
-        or self is :graft(site, twig, _) and place == site and after.wood(place) == twig
+        or place == @place() and after.wood(place) == @twig()
     }
   }
 
@@ -78,11 +101,21 @@ pub fn Job.done_to(self, tree: Tree) -> Tree? {
     }
   }
 
+  // What a splice keeps is just as it was, with its wood, its bridge, its tie and its lean summer.
+  claim if self is :splice(fork, _, _) and result is some(after) {
+    every other in 0..frame.place_count {
+      other == fork or after.branches[other] == tree.branches[other]
+    }
+  }
+
   place = @place()
   if not is_site(tree, place) { return none }
   var changed = tree
   match self {
     :graft(_, twig, bridge) => changed.graft(place, twig, bridge) catch _ { return none }
+    :splice(_, twig, bridge) => if tree.is_fork(place) {
+      changed.splice(place, twig, bridge) catch _ { return none }
+    }
     :prune(_) => changed.cut(place)
     :tie(_) => if tree.is_tip(place) { changed.set_tied(place, true) }
     :untie(_) => changed.set_tied(place, false)

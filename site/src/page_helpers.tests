@@ -74,7 +74,7 @@ pub fn graft(tab: BrowserTab, twig: Str, place: Int) {
 pub fn plan(tab: BrowserTab, job: Job) {
   branch = marker(job.place())
   steps: List<Text> = match job {
-    :graft(_, twig, _) => [css("button[aria-label$=' {twig.label}']"), branch]
+    :graft(_, twig, _) | :splice(_, twig, _) => [css("button[aria-label$=' {twig.label}']"), branch]
     :prune(_) => [branch, "Prune"]
     :tie(_) => [branch, "Tie down"]
     :untie(_) => [branch, "Untie"]

@@ -33,14 +33,17 @@ pub fn Start.has_wood(self, wood: Variety) -> Bool {
 
 // A cutting can be grafted again and again, but a gift only once.
 pub fn Start.has_twig(self, earlier: [Day], twig: Variety) -> Bool {
-  is_used = earlier.any(day => day.job is :graft(_, grafted, _) and grafted == twig)
+  is_used = earlier.any(
+    day => day.job is :graft(_, grafted, _) | :splice(_, grafted, _) and grafted == twig
+  )
   (twig != :plain and @tree.grows(twig)) or (@gifts.has(twig) and not is_used)
 }
 
 pub fn Start.has_wood_for(self, earlier: [Day], job: Job) -> Bool {
   match job {
-    :graft(_, twig, none) => @has_twig(earlier, twig)
-    :graft(_, twig, some(piece)) => @has_twig(earlier, twig) and @has_wood(piece)
+    :graft(_, twig, none) | :splice(_, twig, none) => @has_twig(earlier, twig)
+    :graft(_, twig, some(piece)) | :splice(_, twig, some(piece)) =>
+      @has_twig(earlier, twig) and @has_wood(piece)
     else => true
   }
 }

@@ -71,6 +71,18 @@ test "a day's tree has to be what its job leaves" {
   expect not game.loads()
 }
 
+test "a graft that kept its branches can't be passed off as one that cut them, or the other way" {
+  (done, told) = each(
+    (Job.splice(1, :satchel, none), Job.graft(1, :satchel, none)),
+    (Job.graft(1, :satchel, none), Job.splice(1, :satchel, none)),
+  )
+  var game = first_winter()
+  game.force(done)
+  expect game.loads()
+  game.days[0].job = told
+  expect not game.loads()
+}
+
 test "a day can't use wood that the gardener lacks, or a gift twice" {
   (job, is_fair) = each(
     (Job.graft(6, :ladybird, :lamplighter), true),
@@ -78,9 +90,13 @@ test "a day can't use wood that the gardener lacks, or a gift twice" {
     (Job.graft(6, :ladybird, :harlequin), false),
     (Job.graft(6, :lamplighter, none), false),
     (Job.graft(6, :plain, none), false),
+    (Job.splice(6, :ladybird, :lamplighter), true),
+    (Job.splice(6, :thunderhead, none), false),
+    (Job.splice(6, :ladybird, :harlequin), false),
+    (Job.splice(6, :lamplighter, none), false),
   )
   var game = first_winter()
-  game.force(:graft(5, :lamplighter, none))
+  game.force(each(Job.graft(5, :lamplighter, none), :splice(1, :lamplighter, none)))
   game.force(job)
   expect game.loads() == is_fair
 }

@@ -11,6 +11,9 @@ pub data Branch {
   has_starved: Bool = false,  // It starved last summer, so another like that will kill it.
 }
 
+// The piece that touches the wood below.
+pub fn Branch.foot(self) -> Variety { @bridge else @wood }
+
 // Says that the pieces which touch at the foot of a branch are compatible.
 fn is_knit(stock: Branch?, branch: Branch) -> Bool {
   stock is some(under) and match branch.bridge {
@@ -134,6 +137,47 @@ pub fn Tree.graft(edit self, place: Place, twig: Variety, bridge: Variety?) {
   stock = @stock(place) else fail Refusal.nothing_there
   if not joins.takes(stock, bridge, twig) { fail Refusal.incompatible }
   @cut(place)
+  @branches[place] = Branch { wood: twig, bridge }
+}
+
+// The branches that grow straight from a place, and wouldn't knit with this twig if it stood there.
+pub fn Tree.misfits(self, place: Place, twig: Variety) -> List<Place> {
+  claim every above: Place {
+    result.has(above)
+      == (above != trunk
+        and below(above) == place
+        and @branches[above] is some(branch)
+        and not joins.takes(twig, branch.bridge, branch.wood))
+  }
+
+  var found = List<Place>()
+  for above in 1..place_count {
+    if below(above) == place and @branches[above] is some(branch) {
+      if not are_compatible(twig, branch.foot()) { found.push(above) }
+    }
+  }
+
+  found
+}
+
+// Sets a twig in a place, under whatever grows there. So it has to knit at both of its ends.
+pub fn Tree.splice(edit self, place: Place, twig: Variety, bridge: Variety?) {
+  claim succeeds
+    == ((old self).stock(place) is some(under)
+      and joins.takes(under, bridge, twig)
+      and (old self).misfits(place, twig).is_empty())
+  claim if fails {
+    identical(self, old self)
+  } else {
+    @branches[place] == Branch { wood: twig, bridge }
+  }
+
+  claim every other in 0..place_count { other == place or @branches[other] == old @branches[other] }
+
+  if place == trunk { fail Refusal.is_trunk }
+  stock = @stock(place) else fail Refusal.nothing_there
+  if not joins.takes(stock, bridge, twig) { fail Refusal.incompatible }
+  if not @misfits(place, twig).is_empty() { fail Refusal.incompatible }
   @branches[place] = Branch { wood: twig, bridge }
 }
 

@@ -52,6 +52,7 @@ pub fn job(job: Job) -> Text {
   place = frame.name(job.place())
   match job {
     :graft(_, twig, _) => "Graft {twig.label} at {place}"
+    :splice(_, twig, _) => "Graft {twig.label} at {place}, keeping its branches"
     :prune(_) => "Prune {place}"
     :tie(_) => "Tie down {place}"
     :untie(_) => "Untie {place}"
