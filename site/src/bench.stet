@@ -40,8 +40,9 @@ pub live chosen_place: Place? = match @hand {
 
 // A twig stays in the hand while its graft is planned, so that other places can be tried.
 pub live twig: Variety? = match @hand {
-  :holding(twig) | :planning(:graft(_, twig, _)) => twig
-  else => none
+  :holding(twig) => twig
+  :planning(job) => job.twig()
+  :empty | :looking(_) => none
 }
 
 // The places that are held out to a twig, until one is chosen.
@@ -78,11 +79,22 @@ pub fn put_down() { @wanted = :empty }
 
 pub fn plan(job: Job) { @wanted = :planning(job) }
 
+// A graft that can't keep its branches is planned without them.
+pub fn plan_graft(place: Place, twig: Variety, bridge: Variety?, is_keeping: Bool) {
+  splice = Job.splice(place, twig, bridge)
+  can_keep = play.current.try_out(splice) is not none
+  plan(if is_keeping and can_keep { splice } else { :graft(place, twig, bridge) })
+}
+
 pub fn pick_up(twig: Variety) { @wanted = :holding(twig) }
 
 // Steps back from a planned graft to the twig in the hand, or from anything else to an empty hand.
 pub fn step_back() {
-  @wanted = if @hand is :planning(:graft(_, twig, _)) { :holding(twig) } else { :empty }
+  @wanted = if @hand is :planning(job) and job.twig() is some(twig) {
+    :holding(twig)
+  } else {
+    :empty
+  }
 }
 
 pub fn touch(place: Place) {

@@ -1,4 +1,4 @@
-// The pieces of a planned graft, and the choice of a bridge.
+// The pieces of a planned graft, the choice of a bridge, and at a fork, of keeping its branches.
 import ./advice
 import ./bench
 import ./frame { Place }
@@ -7,7 +7,7 @@ import ./looks { look_of }
 import ./play
 import ./varieties { Variety }
 
-pub view Joinery(place: Place, twig: Variety, bridge: Variety?) {
+pub view Joinery(place: Place, twig: Variety, bridge: Variety?, is_keeping: Bool) {
   stock = play.summer.tree.stock(place) else return
   ways = advice.ways_to_graft(play.current, place, twig)
   pieces = if bridge is some(piece) { [stock, piece, twig].list() } else { [stock, twig].list() }
@@ -26,7 +26,7 @@ pub view Joinery(place: Place, twig: Variety, bridge: Variety?) {
     "Bridge"
     <select
       value={bridge?.name else "none"}
-      on.change={bench.plan(:graft(place, twig, Variety.from_name(value)))}
+      on.change={bench.plan_graft(place, twig, Variety.from_name(value), is_keeping)}
     >
       for i, way in ways key i {
         <option value={way?.name else "none"}>
@@ -35,4 +35,16 @@ pub view Joinery(place: Place, twig: Variety, bridge: Variety?) {
       }
     </select>
   </label>
+  if play.summer.tree.is_fork(place) {
+    can_keep = play.current.try_out(:splice(place, twig, bridge)) is not none
+    <label>
+      <input
+        type="checkbox"
+        checked={is_keeping}
+        disabled={not can_keep}
+        on.change={bench.plan_graft(place, twig, bridge, checked)}
+      />
+      "Keep what grows on it"
+    </label>
+  }
 }

@@ -70,6 +70,8 @@ pub fn graft(tab: BrowserTab, twig: Str, place: Int) {
   tab.click("Do it (1 day)")
 }
 
+pub const keep_box = "Keep what grows on it"
+
 // Opens the plan for a job. A graft gets the best join.
 pub fn plan(tab: BrowserTab, job: Job) {
   branch = marker(job.place())
@@ -81,6 +83,7 @@ pub fn plan(tab: BrowserTab, job: Job) {
   }
 
   for step in steps { tab.press_in(step, "enter") }
+  if job is :splice(_, _, _) { tab.press_in(keep_box, "space") }
 }
 
 const style_sheet: [u8] = embed "../style.css"

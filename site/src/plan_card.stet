@@ -15,8 +15,13 @@ pub view PlanCard(job: Job) {
   // "Do it" takes the focus, which on a small screen scrolls past the warnings.
   task show_top { Window.scroll_into_view("card-heading") }
 
-  <NoteCard title={words.job(job)}>
-    if job is :graft(place, twig, bridge) { <Joinery place={place} twig={twig} bridge={bridge}/> }
+  // A tick leaves the heading alone, since a second line would push the box from under the pointer.
+  titled = if job is :splice(place, twig, bridge) { Job.graft(place, twig, bridge) } else { job }
+
+  <NoteCard title={words.job(titled)}>
+    if job is :graft(place, twig, bridge) | :splice(place, twig, bridge) {
+      <Joinery place={place} twig={twig} bridge={bridge} is_keeping={job is :splice(_, _, _)}/>
+    }
     <p class="purpose">{purpose(job, play.summer.tree)}</p>
     <Effects
       lines={changes.lines(job, play.summer, bench.summer)}
@@ -39,6 +44,10 @@ fn purpose(job: Job, tree: Tree) -> Text {
   match job {
     :tie(_) => "A stone halves its height, and stops it from sprouting."
     :untie(_) => "It springs back to its full height, and can sprout again."
+    :splice(_, _, _) => {
+      staying = if carried == 1 { "one branch stays" } else { "{carried} branches stay" }
+      "{words.branch(tree, place)} is replaced, and its {staying}."
+    }
     _ if not tree.has(place) => "The twig goes on a bare bud, so nothing comes off."
     _ if tree.is_tip(place) => "{words.branch(tree, place)} comes off."
     _ if carried == 1 => "{words.branch(tree, place)} comes off, with the branch on it."
