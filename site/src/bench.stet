@@ -60,7 +60,8 @@ pub live mentioned: List<Place> = match @hand {
   :looking(place) => [place] + rivals_of(place).filter(rival => play.summer.tree.has(rival))
   :planning(job) => {
     tips = changes.lines(job, play.summer, @summer).filter_map(line => line.named_place())
-    [job.place()] + tips.filter(tip => tip != job.place())
+    misfits = job.twig().map(twig => play.summer.tree.misfits(job.place(), twig)) else []
+    [job.place()] + misfits + tips.filter(tip => tip != job.place())
   }
   :empty | :holding(_) => []
 }

@@ -8,3 +8,5 @@
 
 .bridge { display: flex; flex-direction: row; align-items: center; gap: 0.6rem }
 .bridge select { flex: 1 }
+
+#about-keeping { margin-top: -0.5rem; color: var(--faded-ink) }

@@ -6,6 +6,7 @@ import ./joins
 import ./looks { look_of }
 import ./play
 import ./varieties { Variety }
+import ./words
 
 pub view Joinery(place: Place, twig: Variety, bridge: Variety?, is_keeping: Bool) {
   stock = play.summer.tree.stock(place) else return
@@ -42,9 +43,13 @@ pub view Joinery(place: Place, twig: Variety, bridge: Variety?, is_keeping: Bool
         type="checkbox"
         checked={is_keeping}
         disabled={not can_keep}
+        aria-describedby={if can_keep { none } else { "about-keeping" }}
         on.change={bench.plan_graft(place, twig, bridge, checked)}
       />
       "Keep what grows on it"
     </label>
+    if not can_keep {
+      <small id="about-keeping">{words.why_not_keep(play.summer.tree, place, twig)}</small>
+    }
   }
 }

@@ -1,6 +1,7 @@
 import test_tabs { BrowserTab, css, open_tab }
 import ./frame
 import ./helpers { third_winter }
+import ./jobs { Job }
 import ./page_helpers {
   do_job, grow, keep_box, marker, open_game, open_phone, plan, purse, saved_game, tend,
 }
@@ -132,6 +133,45 @@ test "a bud's plan has no box" {
   expect purpose(tab).contains("bare bud") and tab.count(css("[type=checkbox]")) == 0
 }
 
+fn reason(tab: BrowserTab) -> List<Text> { tab.texts(css("#about-keeping")) }
+
+test "where nothing would change the box says so, and the graft can be made without it" {
+  tab = open_game(third_winter())
+  plan(tab, :graft(16, :satchel, none))
+  expect tab.is_disabled(keep_box) and not tab.is_checked(keep_box)
+  expect reason(tab) == ["It's that wood already, so nothing would change."]
+  expect tab.attribute(keep_box, "aria-describedby") == "about-keeping"
+  tab.click("Do it (1 day)")
+  expect tab.texts(css(".diary li")) == ["Graft Satchel at B21"]
+  expect tab.count(marker(34)) == 0 and saved_game(tab).tree().is_tip(16)
+}
+
+test "the box names each piece above that wouldn't knit, and so does the tree" {
+  var game = third_winter()
+  expect game.work(:graft(14, :moonglass, :satchel))
+  (job, why, signs): (Job, Str, Str) = each(
+    (
+      Job.graft(4, :satchel, none),
+      "The Ladybird wood at A12 wouldn't knit with Satchel.",
+      "A1 A12",
+    ),
+    (
+      Job.graft(6, :ladybird, none),
+      "The Satchel bridge at B11 wouldn't knit with Ladybird.",
+      "B1 B11",
+    ),
+    (
+      Job.graft(16, :harlequin, none),
+      "The Satchel wood at B211 and the Satchel wood at B212 wouldn't knit with Harlequin.",
+      "B21 B211 B212",
+    ),
+  )
+  tab = open_game(game)
+  plan(tab, job)
+  expect tab.is_disabled(keep_box) and reason(tab) == [why]
+  expect tab.texts(css(".sign")).join(" ") == signs and not tab.is_disabled("Do it (1 day)")
+}
+
 test "the tick goes when another bridge would leave nothing to change, and doesn't come back" {
   tab = open_game(third_winter())
   plan(tab, :graft(16, :satchel, none))
@@ -142,7 +182,14 @@ test "the tick goes when another bridge would leave nothing to change, and doesn
   expect tab.is_disabled(keep_box) and not tab.is_checked(keep_box)
   expect purpose(tab) == "Satchel fork B21 comes off, with the 2 branches on it."
   tab.type("Bridge", "Thunderhead (join 72%)")
-  expect not tab.is_disabled(keep_box) and not tab.is_checked(keep_box)
+  expect not tab.is_disabled(keep_box) and not tab.is_checked(keep_box) and reason(tab) == []
+}
+
+test "a ticked plan closes when another tab grafts something on it that wouldn't knit" {
+  tab = open_game(third_winter())
+  plan(tab, :splice(2, :ladybird, none))
+  do_job(open_tab("/"), :graft(6, :satchel, none))
+  expect tab.count(css(".note-card")) == 0 and tab.is_visible("3 days left")
 }
 
 test "a ticked plan follows another tab's move, and closes if that leaves nothing to keep" {

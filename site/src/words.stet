@@ -77,6 +77,19 @@ pub fn refusal(tree: Tree, place: Place, twig: Variety) -> Text {
   "{twig.label} won't take on {stock.label} without a {needed} bridge, and you have none."
 }
 
+// Why a graft that would take at a fork can't keep what grows on it.
+pub fn why_not_keep(tree: Tree, fork: Place, twig: Variety) -> Text {
+  misfits = tree.misfits(fork, twig)
+  if misfits.is_empty() { return "It's that wood already, so nothing would change." }
+  pieces = misfits.map(place => {
+    branch = tree.branches[place] else never
+    kind = if branch.bridge is none { "wood" } else { "bridge" }
+    "{branch.foot().label} {kind} at {frame.name(place)}"
+  })
+
+  "The {pieces.join(" and the ")} wouldn't knit with {twig.label}."
+}
+
 // As in "Satchel, Foxcoat and Dormouse".
 pub fn list(names: [Text]) -> Text {
   if names.size <= 1 { return names.join("") }
