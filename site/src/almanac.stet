@@ -31,7 +31,9 @@ view Lessons() {
       "The plain tree is a Codlin. Where two woods won't knit, a short "
       <b>"bridge"</b>
       " of a third variety goes in between. "
-      "Whatever it grows on, a branch bears its own apple."
+      "Whatever it grows on, a branch bears its own apple. "
+      "At a fork you can "<b>"keep what grows on it"</b>
+      ", if the twig knits with the pieces just above it too. Weak wood there makes the whole limb drink less."
     </p>
   </section>
   <section>

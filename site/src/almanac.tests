@@ -64,3 +64,9 @@ test "requests and favors are explained" {
     expect tab.has_text(css(".lessons"), words)
   }
 }
+
+test "keeping a fork's branches is explained" {
+  tab = open_game(first_winter())
+  tab.click("Almanac")
+  expect tab.has_text(css(".lessons section:first-child"), "you can keep what grows on it")
+}

@@ -78,6 +78,7 @@ pub view Traits(variety: Variety) {
 
 pub view TwigCard(twig: Variety) {
   friends = varieties.Family.all.filter(family => joins.are_kin(twig.family, family))
+  has_fork = [1, 2, 3].any(limb => play.summer.tree.is_fork(limb))
 
   <NoteCard title="Where does {twig.label} go?">
     <div class="twig">
@@ -92,6 +93,8 @@ pub view TwigCard(twig: Variety) {
     <p>
       if not bench.offered.is_empty() {
         "Choose a branch on the tree. Each dashed marker shows the sap that the twig would get there, and green means an apple."
+      } else if has_fork {
+        "There's nowhere to graft it as a tip without losing an earlier graft. You can still choose a branch to replace."
       } else if play.summer.tree.is_fork(frame.trunk) {
         "There's nowhere to graft it without losing an earlier graft. You can still choose a branch to replace."
       } else {
@@ -100,6 +103,9 @@ pub view TwigCard(twig: Variety) {
     </p>
     if not joins.are_compatible(:plain, twig) {
       <p>"It won't take on plain wood, so a short bridge of a third variety goes in between."</p>
+    }
+    if has_fork {
+      <p>"At a fork you can keep what grows on it, if the twig knits with that wood too."</p>
     }
   </NoteCard>
 }

@@ -214,3 +214,23 @@ test "a twig's card speaks of dashed markers just when there are some" {
   expect tab.has_text(css(".note-card"), "You can still choose")
     == (not is_any_offered and game.tree().has(1))
 }
+
+test "a twig's card speaks of keeping a fork's branches just when there's a fork" {
+  // Every tip is the last of its variety, and A is either a fork or a tip.
+  is_forked = each(true, false)
+  var game = second_winter()
+  expect game.work(:graft(2, :satchel, none)) and game.work(:graft(3, :lamplighter, none))
+  expect game.work(:graft(if is_forked { 4 } else { 1 }, :thunderhead, none))
+  tab = open_game(game)
+  tab.click("Pick up Moonglass")
+  expect tab.has_text(css(".note-card"), "you can keep what grows on it") == is_forked
+  expect tab.has_text(css(".note-card"), "nowhere to graft it as a tip without") == is_forked
+  expect tab.has_text(css(".note-card"), "nowhere to graft it without") == not is_forked
+}
+
+test "it does so beside the dashed markers too" {
+  tab = open_game(first_winter())
+  tab.click("Pick up Ladybird")
+  expect tab.has_text(css(".note-card"), "dashed")
+  expect tab.has_text(css(".note-card"), "At a fork you can keep what grows on it")
+}
