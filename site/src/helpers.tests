@@ -81,7 +81,7 @@ pub fn careless_game(seed: u32, years: Int) -> Game {
   game
 }
 
-// Every job that can be done now, with the best join for each graft.
+// Every job but a splice that can be done now, with the best join for each graft.
 pub fn possible_jobs(game: Game) -> List<Job> {
   twigs = game.twigs()
   var found = List<Job>()
@@ -91,6 +91,16 @@ pub fn possible_jobs(game: Game) -> List<Job> {
   }
 
   found.filter(job => game.try_out(job) is not none)
+}
+
+// Those of the grafts that can also keep their branches.
+pub fn possible_splices(game: Game) -> List<Job> {
+  possible_jobs(game)
+    .filter_map(job => {
+      :graft(place, twig, bridge) = job else return none
+      Job.splice(place, twig, bridge)
+    })
+    .filter(job => game.try_out(job) is not none)
 }
 
 // The places of the branches that are gone once the summer has really been played.

@@ -1,9 +1,9 @@
 import random
-import test_tabs { css }
+import test_tabs { BrowserTab, css }
 import ./frame
 import ./game { Game }
-import ./helpers { careless_game, possible_jobs, taken_by_summer, third_winter }
-import ./page_helpers { first_winter, grow, lean_ladybird, marker, open_game, plan }
+import ./helpers { careless_game, possible_jobs, possible_splices, taken_by_summer, third_winter }
+import ./page_helpers { first_winter, grow, lean_ladybird, marker, open_game, plan, saved_game }
 
 with test_tabs
 
@@ -116,6 +116,37 @@ test "a plan names just the tips that its job really dooms or saves" {
       expect lines
         == lines.sorted_by(line => (not line.contains("last tip"), not line.contains("wither")))
       tab.press_in("Close", "enter")
+    }
+  }
+}
+
+// Each branch's wood, sap and fate, and the shelf.
+fn tree_shown(tab: BrowserTab) -> List<Text> {
+  places = List.filled_by(frame.place_count, marker).filter(branch => tab.count(branch) == 1)
+  places.map(branch => tab.name_of(branch)) + tab.texts(css(".shelf li"))
+}
+
+test "a ticked plan shows the tree that it leaves, and the kept tips that it dooms or saves" {
+  set_time_limit(120s)
+
+  // These winters have splices of each kind. A kept tip's name starts with its fork's.
+  game = careless_game(each(2, 66), 6)
+  told = possible_splices(game).map(job => (job, played_fates(game, job)))
+  tab = open_game(game)
+  for kind in [
+    told.filter(((job, fates)) => fates.any(it => it.contains("at {frame.name(job.place())}"))),
+    told.filter(((_, fates)) => fates.any(fate => fate.contains("wither"))),
+    told.filter(((_, fates)) => fates.any(fate => fate.contains("saved"))),
+  ] {
+    expect not kind.is_empty()
+    for (job, fates) in kind[..min(kind.size, 2)] {
+      plan(tab, job)
+      lines = tab.texts(css(".effects li"))
+      expect lines.filter(line => line.contains("wither") or line.contains("saved")) == fates
+      planned = tree_shown(tab)
+      tab.press_in("Do it (1 day)", "enter")
+      expect tree_shown(tab) == planned and saved_game(tab).days[0].job == job
+      tab.press_in("Undo", "enter")
     }
   }
 }
