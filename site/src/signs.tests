@@ -99,3 +99,20 @@ test "no sign covers a number, another sign or a tag" {
     }
   }
 }
+
+test "a fork's sign and those of the branches that it can't keep cover no number, nor each other" {
+  (tree, scale) = (each(careless_game(2, 11).tree(), fullest_tree()), each(1.0, phone_tags.scale))
+  for fork in 1..frame.fork_count {
+    if not tree.is_fork(fork) { continue }
+    var planned = copy tree
+    planned.graft(fork, tree.stock(fork) else never, none)
+    branches = limbs.limbs_of(planned)
+    numbers = branches.map(limb => tags.square(limb.curve.end, 34.0))
+    named = branches.filter(limb => limb.place == fork)
+      + limbs.limbs_of(tree).filter(limb => frame.below(limb.place) == fork)
+    signs = signs_for(named, spots.markers(branches, harvest.summer(planned, 200)), scale)
+    for i, sign in signs {
+      expect tags.crowding(sign.area, numbers + signs[..i].map(earlier => earlier.area)) == 0
+    }
+  }
+}
