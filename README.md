@@ -59,7 +59,7 @@ them. `stet prove` proves them for all inputs, for calls that return.
 | Rule | What's proved | Where |
 |-|-|-|
 | A branch bears the variety of its own wood. | Every tip is picked once, as its own variety, and bears one apple for each whole apple's worth of its own sap. Each variety that bore gets a label with that count. No job puts wood on the tree but the twig that it names, so a tied branch keeps its own. Growing changes no wood's variety, and a new shoot is the wood that it grew from. | harvest, report, jobs, growth |
-| A graft takes only if the two pieces that touch are compatible. | In every tree, each piece is compatible with the one below it, bridges included. Compatible means the same family or the next one round the ring. A graft on any branch but the trunk, or on a bud, is accepted if its pieces are compatible, unless it would change nothing. It sets just the twig and the bridge that were named. | tree, joins, jobs |
+| A graft takes only if the two pieces that touch are compatible. | In every tree, each piece is compatible with the one below it, bridges included. Compatible means the same family or the next one round the ring. A graft on any branch but the trunk, or on a bud, is accepted if its pieces are compatible, unless it would change nothing. It sets just the twig and the bridge that were named. One that keeps a fork's branches is accepted on the same terms, just when the twig is also compatible with each piece that grows straight from it. | tree, joins, jobs |
 | The whole units of sap leaving a fork never exceed those arriving. | That, at every fork. Each branch gets exactly its part by its pull, rounded down, and the tips together never drink more than the roots gave. A pull is vigor × height × join, as the almanac describes them, and a tie halves the height, rounding up. | sap, harvest |
 
 These are proved too:
@@ -68,6 +68,11 @@ These are proved too:
   left, you have the wood for it, and the tree allows it. It leaves the tree that its preview had,
   and changes no branch but the one that it names and those on it. A refused job costs nothing. Undo,
   straight after a job or a purchase, gives back the game exactly as it was.
+- **Keeping a fork's branches** changes the fork's own branch and no other, so each that it carries
+  keeps its wood, its bridge, its tie and any summer that it starved. Where a graft at a fork is
+  allowed and keeping isn't, either a piece above wouldn't knit or nothing would change, and the
+  pieces that are found not to knit are exactly those. That the box plans this job, and words its
+  reason rightly, is only tested.
 - **Requests** are chosen, ordered and sized as "How to play" says, and no move changes them during
   their year. Those that autumn fills are exactly those that the forecast had filled when the winter
   ended, and no later year changes them. A tree that's left alone fills none. A plan lists just those
@@ -137,7 +142,8 @@ people have saved, and `stet check` stops such a change until it's accepted.
 - All that the page shows, and the rest of what it does. The proofs stop at the values that it's
   drawn from. One test sets each branch's card beside the numbers on the tree, one plays the same
   game by mouse and by keyboard, and two measure the page on phones and tablets.
-- That the page's plans and marks agree with summers that are really played, on sample trees.
+- That the page's plans and marks agree with summers that are really played, on sample trees, and
+  that a ticked plan draws the tree that "Do it" then leaves.
 - That the tree names just the branches that a card does, and that on sample trees, up to the
   fullest, those names and a phone's tags keep off each other and off the numbers.
 - That Tab brings each branch into sight. The focus ring is tested by the style sheet's rules, and
@@ -163,13 +169,15 @@ people have saved, and `stet check` stops such a change until it's accepted.
   that grows straight from it wouldn't knit with the twig, and no bridge is added or changed to help.
   Kept branches pull by their joins with the new wood.
 - A ticked plan that another tab makes impossible closes. It never turns into one that cuts.
+- A plan's heading is the same with the tick as without, so that the box stays under the pointer.
 - Apart from the tips that it dooms or saves, a plan goes by each variety's best-fed tip. A tip that
   will wither with the job or without it isn't listed as doomed.
 - A dying tip stays crossed out while its place is offered to a twig, though the number there is
   then the twig's. A screen reader hears both.
 - A branch that the keyboard reaches is brought toward the middle of the frame, at the same zoom.
 - When no place is offered for a twig, its card says that there's nowhere to graft it. If there's
-  still a branch, such as a variety's last tip, the card adds that it can be replaced.
+  still a branch, such as a variety's last tip, the card adds that it can be replaced. If there's a
+  fork, whose branches might be kept, it says only that there's nowhere "as a tip".
 - A twig that's left unused, or lost from the tree, is brought again. Those that came first have
   the first places in the basket.
 - A variety grows on the tree, and so can be asked for, if any branch is its wood, even one that has
@@ -182,7 +190,7 @@ people have saved, and `stet check` stops such a change until it's accepted.
   four letters, as in "Lamp.", and a plain tip still has no tag. A marker there has room for the tip's
   sap alone, and the key says so. A drawing that's saved from a phone is the same as any other.
 - A branch's card names the others at its fork, so the tree does too. A branch that a plan would
-  prune is named at its outline.
+  prune is named at its outline, and so is one that a disabled box says wouldn't knit.
 - The three apples that you most want are drawn from the six delicate ones for each new tree.
 - The game ends when all twelve bear together, or with the twelfth autumn.
 - The album needn't be proof against editing by hand, beyond what's checked when a game is read.
@@ -196,7 +204,8 @@ It's all in site/src. The rules have no vars or views: `varieties`, `joins`, `fr
 `harvest`, `growth`, `jobs`, `garden` and `game`, each of which builds on those before it. `requests`
 and `favors` work out the neighbors' side from the album. `referee` says what could have happened in
 a game, for `game`'s claims, and `changes` what a plan says. `play` keeps the game and `bench` what
-you have in hand. `picture` draws the tree, and `app` is the page.
+you have in hand. `picture` draws the tree, and `app` is the page. In the code, a graft that keeps a
+fork's branches is a *splice*.
 
 The page uses Stet's look, icons, tabs, dialog, toasts, tooltips and extra/zoomable. It leaves three
 parts that might have fitted:
