@@ -125,9 +125,11 @@ pub fn Job.done_to(self, tree: Tree) -> Tree? {
   if changed == tree { none } else { changed }
 }
 
-// If a graft at a fork can't keep its branches, it's for one of the two reasons that the page gives.
+// If a graft at a fork can't keep its branches, it's for one of the two reasons that the page
+// gives.
 pub proof fn why_not_spliced(tree: Tree, fork: Place, twig: Variety, bridge: Variety?) {
   require tree.is_fork(fork) and Job.graft(fork, twig, bridge).is_allowed_on(tree)
   claim Job.splice(fork, twig, bridge).is_allowed_on(tree)
-    == (tree.misfits(fork, twig).is_empty() and tree.branches[fork] != Branch { wood: twig, bridge })
+    == (tree.misfits(fork, twig).is_empty()
+      and tree.branches[fork] != Branch { wood: twig, bridge })
 }
