@@ -53,60 +53,62 @@ If that closes a plan or a card, or takes a twig from your hand, it doesn't come
 
 ## The rules that it keeps
 
+`stet prove` proves these rules for all inputs, for calls that return. The proofs are about the code
+that works the game out, and not about the page. That each button asks for the right job, and that
+the page shows the right answer in the right words, is only tested.
+
 The brief's three rules are claims on types, so every function that makes such a value has to keep
-them. `stet prove` proves them for all inputs, for calls that return.
+them.
 
 | Rule | What's proved | Where |
 |-|-|-|
-| A branch bears the variety of its own wood. | Every tip is picked once, as its own variety, and bears one apple for each whole apple's worth of its own sap. Each variety that bore gets a label with that count. No job puts wood on the tree but the twig that it names, so a tied branch keeps its own. Growing changes no wood's variety, and a new shoot is the wood that it grew from. | harvest, report, jobs, growth |
-| A graft takes only if the two pieces that touch are compatible. | In every tree, each piece is compatible with the one below it, bridges included. Compatible means the same family or the next one round the ring. A graft on any branch but the trunk, or on a bud, is accepted if its pieces are compatible, unless it would change nothing. It sets just the twig and the bridge that were named. One that keeps a fork's branches is accepted on the same terms, just when the twig is also compatible with each piece that grows straight from it. | tree, joins, jobs |
-| The whole units of sap leaving a fork never exceed those arriving. | That, at every fork. Each branch gets exactly its part by its pull, rounded down, and the tips together never drink more than the roots gave. A pull is vigor × height × join, as the almanac describes them, and a tie halves the height, rounding up. | sap, harvest |
+| A branch bears the variety of its own wood. | Every tip is picked once, as its own variety, and bears one apple for each whole apple's worth of its own sap. Each variety that bore gets a label with its total. Only a graft changes a branch's variety, and only to that of its twig. A new shoot is the wood that it grew from. | harvest, report, jobs, growth |
+| A graft takes only if the two pieces that touch are compatible. | In every tree, each piece is compatible with the one below it, bridges included. Compatible means the same family or the next one round the ring. The tree allows a graft on a bud, or on any branch but the trunk, if its pieces are compatible and it would change something. The graft sets just the twig and the bridge that were named. | tree, joins, jobs |
+| The whole units of sap leaving a fork never exceed those arriving. | This holds at every fork. Each branch gets a share in proportion to its pull, rounded down, and the tips together never drink more than the roots gave. A pull is vigor × height × join, as the almanac describes them, and a tie halves the height, rounding up. | sap, harvest |
 
 These are proved too:
 
 - **Jobs.** A winter has at most four, or five with a hand. One is accepted just when there's a day
-  left, you have the wood for it, and the tree allows it. It leaves the tree that its preview had,
-  and changes no branch but the one that it names and those on it. A refused job costs nothing. Undo,
-  straight after a job or a purchase, gives back the game exactly as it was.
-- **Keeping a fork's branches** changes the fork's own branch and no other, so each that it carries
-  keeps its wood, its bridge, its tie and any summer that it starved. Where a graft at a fork is
-  allowed and keeping isn't, either a piece above wouldn't knit or nothing would change, and the
-  pieces that are found not to knit are exactly those. That the box plans this job, and words its
-  reason rightly, is only tested.
+  left, you have the wood for it, and the tree allows it. It leaves the tree that was worked out for
+  its plan, and changes no branch but the one that it names and those on it. A refused job costs
+  nothing. Undo, straight after a job or a purchase, gives back the game exactly as it was.
+- **Keeping a fork's branches** changes only the fork's own branch. Each branch on it keeps its wood,
+  its bridge, its tie and any summer that it starved. Wherever a fork can be grafted, its branches
+  can be kept, unless nothing would change or a piece just above wouldn't knit with the twig. Every
+  such piece is found, and no other is blamed.
 - **Requests** are chosen, ordered and sized as "How to play" says, and no move changes them during
-  their year. Those that autumn fills are exactly those that the forecast had filled when the winter
-  ended, and no later year changes them. A tree that's left alone fills none. A plan lists just those
-  that its job would turn from short to filled, or back. That the page words each rightly is only
-  tested.
+  their year. Autumn fills just those that were forecast to be filled when the winter ended, and no
+  later year changes that. A tree that's left alone fills none. A plan lists just the requests that
+  its job would fill or spoil.
 - **Favors** are always the requests that you've filled, less what you've spent and not undone, and
   never fewer than none. A hand or a load is sold just when it's winter, you have a favor and you're
-  under its limit. It takes one favor, and adds a day or 12 sap. Advice is charged for as "How to
-  play" says, and Undo never gives it back. That the page shows no suggestion without charging, and
-  charges nothing when no job would help, is only tested.
-- **What you buy** changes no earlier page. Each new winter has four days, its own year's sap and a
-  free suggestion. What compost makes sprout does stay on the tree.
-- **Plans.** A plan has a line for every tip of the twelve that would wither with its job and not
-  without it, and for every one that would wither without it and lives with it. Each has the tip's
-  variety, branch and planned sap. No other tip is called doomed or saved, and so neither is one
-  that's cut off or grafted over. A doomed tip isn't also said to starve. The order of the lines,
-  and what the others say, are only tested.
+  under its limit. It takes one favor, and adds a day or 12 sap. A suggestion has the price that "How
+  to play" gives, and Undo never gives that back. That every suggestion is charged at that price, and
+  that "no job would help" is free, is only tested.
+- **What you buy** lasts for one year. Each new winter has four days, its own year's sap and a free
+  suggestion. What compost makes sprout does stay on the tree.
+- **Plans.** A plan names every tip of the twelve that its job would doom or save, with its variety,
+  branch and planned sap. A tip is doomed if it would wither with the job and not without it, and
+  saved if it's the other way round. No other tip is called either, nor is one that's cut off or
+  grafted over. A doomed tip isn't also said to starve. The plan's other lines about the tips, and
+  their order, are only tested.
 - **Wood.** A neighbor's twig can be grafted once in a winter, and a cutting any number of times.
   Either serves as a bridge, even once it's grafted. A twig isn't brought before its year or while
-  it's on the tree, and otherwise is left out only when three others fill the basket.
+  it's on the tree, and otherwise is left out only when the basket is full, with three.
 - **The harvest** is the forecast for the tree as you left it, with that year's sap and compost. It
   goes in the album, and no move changes an earlier page. Each of the twelve counts as tasted, once,
-  just when some page bore it.
+  just when some autumn bore it.
 - **The next winter** finds the tree as that summer leaves it. A tip withers just when it starves
   for the second summer running, and a branch sprouts just as "What was decided" says below. A tip
   that bore is never lost to a summer. The tips that are forecast to wither are exactly those that
-  the summer takes. That the page marks those tips is only tested.
+  the summer takes.
 - **The end.** The game is won just when all twelve bear in one autumn. Another winter can begin
   unless it's won or that was the twelfth.
-- **Starting again.** No handler starts a new tree unless it found the game that it means to replace
-  untouched, or got a yes to a question that's marked as destructive. Only the six moves and
-  starting again write the saved game, and all through one function. That this function refuses any
-  other game than the one you saw is only tested. This rests on Stet's model of a page, which is
-  experimental.
+- **Starting again.** "New tree" and "Plant another tree" replace a game only if it's untouched, or
+  you've said yes to a warning. Nothing else writes the saved game but the six moves: a job, a
+  purchase, advice, Undo, growing and going on to winter. That each of those saves just its own move,
+  and so never loses your tree, is only tested. So is leaving alone a game that another tab has
+  changed. This proof rests on Stet's model of a page, which is experimental.
 
 ### Checked when a saved game is read
 
@@ -136,12 +138,12 @@ people have saved, and `stet check` stops such a change until it's accepted.
   height, and the roots' sap and the weather. A slow model of the sap has its own heights and joins,
   and is compared on generated trees, with bridges and ties.
 - The first tree, the year in which each twig is due, the order of the basket, and the wishes.
-- The advice, the places that are offered for a twig, the autumn's news and the ribbons.
+- The advice, the places and bridges that are offered for a twig, the autumn's news and the ribbons.
 - That a saved game reads back as it was written, including two from earlier versions. A game from
   before there were requests has spent nothing, and its favors are worked out from its album.
-- All that the page shows, and the rest of what it does. The proofs stop at the values that it's
-  drawn from. One test sets each branch's card beside the numbers on the tree, one plays the same
-  game by mouse and by keyboard, and two measure the page on phones and tablets.
+- All that the page shows, and the rest of what it does. One test sets each branch's card beside the
+  numbers on the tree, one plays the same game by mouse and by keyboard, and two measure the page on
+  phones and tablets.
 - That the page's plans and marks agree with summers that are really played, on sample trees, and
   that a ticked plan draws the tree that "Do it" then leaves.
 - That the tree names just the branches that a card does, and that on sample trees, up to the
