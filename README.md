@@ -26,6 +26,11 @@ open, the tree shows the name of each branch that it mentions. If you're stuck, 
 looks only one job ahead. Then let the tree grow. Each autumn brings a labeled harvest, and a drawing
 for the album that you can save as an SVG file. The almanac explains the rest.
 
+**A card opens where you can see it,** be it a branch's, a twig's or a plan, and even in place of
+another. Its heading is in the window and clear of the picture, and so are a branch's buttons.
+Ticking the box or choosing a bridge doesn't scroll the page, and a double click on a branch does no
+job.
+
 **At a fork,** a graft takes off all that grows there, unless you tick "Keep what grows on it". Then
 the twig replaces just the fork's own branch and any bridge at its foot, and every branch that it
 carries stays just as it was. The twig has to knit with those that it touches, or with their bridges.
@@ -148,6 +153,9 @@ people have saved, and `stet check` stops such a change until it's accepted.
   that a ticked plan draws the tree that "Do it" then leaves.
 - That the tree names just the branches that a card does, and that on sample trees, up to the
   fullest, those names and a phone's tags keep off each other and off the numbers.
+- That each card opens in sight, from random scrolls in seven windows, that a tick or a bridge
+  doesn't scroll, and that a double click on a branch makes no move. That last rests on Stet's pages,
+  which drop the second half of a double click if another control has come under it.
 - That Tab brings each branch into sight. The focus ring is tested by the style sheet's rules, and
   that outlines pass under name tags by the order of drawing. Neither test sees pixels.
 - That a move is refused when another tab has changed the game, that what has closed stays closed,
@@ -172,6 +180,9 @@ people have saved, and `stet check` stops such a change until it's accepted.
   Kept branches pull by their joins with the new wood.
 - A ticked plan that another tab makes impossible closes. It never turns into one that cuts.
 - A plan's heading is the same with the tick as without, so that the box stays under the pointer.
+- A tick or a bridge can lengthen a plan's card but never shortens it, or the page's foot would slip.
+- An upright phone keeps the tree at the top while the notebook scrolls, unless the window is too
+  short for a branch's buttons to fit below it, as on half a screen.
 - Apart from the tips that it dooms or saves, a plan goes by each variety's best-fed tip. A tip that
   will wither with the job or without it isn't listed as doomed.
 - A dying tip stays crossed out while its place is offered to a twig, though the number there is

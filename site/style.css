@@ -81,7 +81,7 @@ h1, h2, h3 { font-family: var(--font-heading) }
 
 .passing { margin-top: 4rem; color: var(--faded-ink); font: italic 1.2rem var(--font-heading); text-align: center }
 
-.note-card { display: grid; gap: 0.6rem }
+.note-card { display: grid; align-content: start; gap: 0.6rem }
 .note-card > header { display: flex; align-items: center; justify-content: space-between }
 
 .apple { width: 2.4rem; height: 2.5rem; flex: none }
@@ -95,8 +95,8 @@ h1, h2, h3 { font-family: var(--font-heading) }
   .notebook { grid-area: 2 / 1; contain: none }
 }
 
-/* On a phone the tree stays in view while the notebook scrolls under it. */
-@media (max-width: 36rem) and (orientation: portrait) {
+/* On a phone the tree stays in view while the notebook scrolls under it, if that leaves room for a branch's heading and buttons. */
+@media (max-width: 36rem) and (max-aspect-ratio: 4/5) and (min-height: 30rem) {
   html { scroll-padding-top: 76vw }
   .scene { position: sticky; top: 0; z-index: 2; margin-inline: -0.6rem; border-radius: 0 }
 }

@@ -14,6 +14,9 @@ pub type Hand = empty | looking(Place) | holding(Variety) | planning(Job)
 
 var wanted = Hand.empty
 
+// Goes up whenever a card opens, even in place of one just like it, but not when a plan is altered.
+pub var cards_opened = 0
+
 // The game can change under the gardener's hand, as from another tab, so this keeps only what still
 // makes sense.
 pub live hand: Hand = match @wanted {
@@ -78,24 +81,25 @@ fn rivals_of(place: Place) -> List<Place> {
 
 pub fn put_down() { @wanted = :empty }
 
-pub fn plan(job: Job) { @wanted = :planning(job) }
-
-// A graft that can't keep its branches is planned without them.
-pub fn plan_graft(place: Place, twig: Variety, bridge: Variety?, is_keeping: Bool) {
-  splice = Job.splice(place, twig, bridge)
-  can_keep = play.current.try_out(splice) is not none
-  plan(if is_keeping and can_keep { splice } else { :graft(place, twig, bridge) })
+fn open_card(hand: Hand) {
+  @wanted = hand
+  @cards_opened += 1
 }
 
-pub fn pick_up(twig: Variety) { @wanted = :holding(twig) }
+pub fn plan(job: Job) { open_card(:planning(job)) }
+
+// Alters the plan that's open. A graft that can't keep its branches is planned without them.
+pub fn alter_graft(place: Place, twig: Variety, bridge: Variety?, is_keeping: Bool) {
+  splice = Job.splice(place, twig, bridge)
+  can_keep = play.current.try_out(splice) is not none
+  @wanted = :planning(if is_keeping and can_keep { splice } else { :graft(place, twig, bridge) })
+}
+
+pub fn pick_up(twig: Variety) { open_card(:holding(twig)) }
 
 // Steps back from a planned graft to the twig in the hand, or from anything else to an empty hand.
 pub fn step_back() {
-  @wanted = if @hand is :planning(job) and job.twig() is some(twig) {
-    :holding(twig)
-  } else {
-    :empty
-  }
+  if @hand is :planning(job) and job.twig() is some(twig) { pick_up(twig) } else { put_down() }
 }
 
 pub fn touch(place: Place) {
@@ -104,7 +108,7 @@ pub fn touch(place: Place) {
   } else if @twig is some(twig) {
     try_twig(twig, place)
   } else {
-    @wanted = :looking(place)
+    open_card(:looking(place))
   }
 }
 

@@ -15,7 +15,7 @@ pub view BranchCard(summer: Summer, place: Place) {
   <NoteCard title={words.branch(summer.tree, place)}>
     <p class="prospects">{prospects(summer, place)}</p>
     if place != trunk {
-      <div class="row">
+      <div id="card-buttons" class="row">
         <JobButton job={:prune(place)}><Icon name={icons.scissors}/>"Prune"</JobButton>
         if summer.tree.branches[place]?.is_tied == true {
           <JobButton job={:untie(place)}><Icon name={icons.arrow_up}/>"Untie"</JobButton>

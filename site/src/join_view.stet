@@ -27,7 +27,7 @@ pub view Joinery(place: Place, twig: Variety, bridge: Variety?, is_keeping: Bool
     "Bridge"
     <select
       value={bridge?.name else "none"}
-      on.change={bench.plan_graft(place, twig, Variety.from_name(value), is_keeping)}
+      on.change={bench.alter_graft(place, twig, Variety.from_name(value), is_keeping)}
     >
       for i, way in ways key i {
         <option value={way?.name else "none"}>
@@ -44,7 +44,7 @@ pub view Joinery(place: Place, twig: Variety, bridge: Variety?, is_keeping: Bool
         checked={is_keeping}
         disabled={not can_keep}
         aria-describedby={if can_keep { none } else { "about-keeping" }}
-        on.change={bench.plan_graft(place, twig, bridge, checked)}
+        on.change={bench.alter_graft(place, twig, bridge, checked)}
       />
       "Keep what grows on it"
     </label>

@@ -12,9 +12,6 @@ import ./tree { Tree }
 import ./words
 
 pub view PlanCard(job: Job) {
-  // "Do it" takes the focus, which on a small screen scrolls past the warnings.
-  task show_top { Window.scroll_into_view("card-heading") }
-
   // A tick leaves the heading alone, since a second line would push the box from under the pointer.
   titled = if job is :splice(place, twig, bridge) { Job.graft(place, twig, bridge) } else { job }
 
@@ -31,7 +28,7 @@ pub view PlanCard(job: Job) {
     if job is :graft(place, _, _) and bench.summer.crop_at(place)?.apples() == 0 {
       <p class="slight">"To feed it, you could go on to prune or tie down a branch near it."</p>
     }
-    <div class="row decide">
+    <div id="card-buttons" class="row decide">
       <button class="primary" autofocus on.click={bench.carry_out()}>"Do it (1 day)"</button>
       <button class="ghost" on.click={bench.step_back()}>"Never mind"</button>
     </div>
