@@ -1,8 +1,8 @@
 import json
 import test_tabs { BrowserTab, css, open_tab, wait }
-import ./helpers { third_winter }
+import ./helpers { near_win_in, third_winter }
 import ./page_helpers {
-  ask_button, do_job, first_winter, graft, grow, marker, open_game, purse, tend,
+  ask_button, do_job, first_winter, graft, grow, keep_box, marker, open_game, purse, tend,
 }
 
 with test_tabs
@@ -154,4 +154,33 @@ test "a tab that slept through the free suggestion doesn't get another" {
   tab.store(:local, "game", json.encode(game), is_heard: false)
   expect ask(tab) == "free" and purse(tab) == "3 days left, 2 favors, 112 sap"
   expect ask(tab).starts_with("1 favor: ")
+}
+
+test "the neighbor sees a win that takes keeping a fork's branches" {
+  tab = open_game(near_win_in(6))
+  expect tab.is_visible("3 days left") and tab.is_visible("11 of 12 will bear this year")
+  expect ask(tab) == "free: Graft Thunderhead at A1" and tab.is_checked(keep_box)
+  tab.click("Do it (1 day)")
+  expect tab.texts(css("#ask small")) == ["1 favor"]
+  grow(tab)
+  expect tab.has_text(css(".last-word"), "It took you 6 years.")
+}
+
+test "he thinks of keeping a fork's branches when nothing plainer would help" {
+  tab = open_game(near_win_in(2))
+  told = ask(tab)
+  expect told.ends_with(" at A") or told.ends_with(" at B1")
+  expect told.starts_with("free: Graft") and tab.is_checked(keep_box)
+}
+
+test "when even that wouldn't help he says so, and it uses up nothing" {
+  tab = open_game(near_win_in(3))
+  expect ask(tab) == "free" and tab.has_text(css(".toast"), "I can't see one job that would help.")
+  expect tab.stored(:local, "game") == json.encode(near_win_in(3))
+}
+
+test "while a plain job would help, that's still what he suggests" {
+  var game = near_win_in(6)
+  game.undo()
+  expect ask(open_game(game)) == "free: Prune A11"
 }

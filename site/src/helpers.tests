@@ -133,6 +133,24 @@ pub fn third_winter() -> Game {
   game
 }
 
+// Each winter's jobs in a game that's one job short of a win, and that job keeps a fork's branches.
+const near_win: List<List<Job>> = [
+  [:graft(5, :lamplighter, none), :graft(9, :satchel, none), :graft(16, :ladybird, none), :tie(17)],
+  [:graft(11, :thunderhead, none), :graft(17, :moonglass, :satchel), :tie(16)],
+  [:graft(14, :harlequin, none), :graft(32, :hoarfrost, :satchel), :graft(33, :moonglass, :satchel)],
+  [:graft(8, :dormouse, none), :graft(33, :rosewater, :harlequin), :graft(5, :lamplighter, none)],
+  [:graft(12, :bellringer, none), :graft(20, :foxcoat, none), :graft(25, :inkwell, :harlequin), :tie(24)],
+  [:prune(10)],
+]
+
+// That game in one of its six winters, with the winter's jobs done.
+pub fn near_win_in(year: Int) -> Game {
+  var game = Game(Garden { seed: 1 })
+  for jobs in near_win[..year - 1] { play_year(edit game, jobs) }
+  for job in near_win[year - 1] { expect game.work(job) }
+  game
+}
+
 // This was saved before there were requests, after six years of following advice with seed 7.
 pub const seventh_winter: Str = embed "golden/seventh_winter.json"
 
