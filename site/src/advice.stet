@@ -51,8 +51,28 @@ fn worth(summer: Summer) -> Int {
   50 * min(summer.crops.size, twelve.size) + twelve.sum(variety => worth_of(summer, variety))
 }
 
+// The page offers every job that can be done, so long as any bridge is of a third variety.
+spec fn is_offered(game: Game, job: Job) -> Bool {
+  if job is :graft(place, twig, some(piece)) | :splice(place, twig, some(piece)) {
+    if piece == twig or piece == game.tree().stock(place) { return false }
+  }
+
+  game.try_out(job) is not none
+}
+
+// What a job adds to the worth of this year's harvest. One that can't be done adds nothing.
+spec fn gain(game: Game, job: Job) -> Int {
+  tree = game.try_out(job) else return 0
+  worth(game.forecast(tree)) - worth(game.forecast(game.tree()))
+}
+
 // The job that does most for this year's harvest, or none if no job would help.
 pub fn suggest(game: Game) -> Job? {
+  claim match result {
+    some(job) => is_offered(game, job) and gain(game, job) > 0
+    none => every job: Job { not is_offered(game, job) or gain(game, job) <= 0 }
+  }
+
   var best: Job? = none
   var best_worth = worth(game.forecast(game.tree()))
   for job in candidates(game) {

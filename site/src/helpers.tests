@@ -137,9 +137,15 @@ pub fn third_winter() -> Game {
 const near_win: List<List<Job>> = [
   [:graft(5, :lamplighter, none), :graft(9, :satchel, none), :graft(16, :ladybird, none), :tie(17)],
   [:graft(11, :thunderhead, none), :graft(17, :moonglass, :satchel), :tie(16)],
-  [:graft(14, :harlequin, none), :graft(32, :hoarfrost, :satchel), :graft(33, :moonglass, :satchel)],
+  [
+    :graft(14, :harlequin, none), :graft(32, :hoarfrost, :satchel),
+    :graft(33, :moonglass, :satchel),
+  ],
   [:graft(8, :dormouse, none), :graft(33, :rosewater, :harlequin), :graft(5, :lamplighter, none)],
-  [:graft(12, :bellringer, none), :graft(20, :foxcoat, none), :graft(25, :inkwell, :harlequin), :tie(24)],
+  [
+    :graft(12, :bellringer, none), :graft(20, :foxcoat, none), :graft(25, :inkwell, :harlequin),
+    :tie(24),
+  ],
   [:prune(10)],
 ]
 
