@@ -34,8 +34,13 @@ job.
 **At a fork,** a graft takes off all that grows there, unless you tick "Keep what grows on it". Then
 the twig replaces just the fork's own branch and any bridge at its foot, and every branch that it
 carries stays just as it was. The twig has to knit with those that it touches, or with their bridges.
-If it wouldn't, or if nothing would change, the box is disabled and says why. Each new plan starts
-unticked, and choosing another bridge leaves the tick unless nothing would then change.
+If it wouldn't, or if nothing would change, the box is disabled and says why. Each new plan of your
+own starts unticked, and choosing another bridge leaves the tick unless nothing would then change.
+
+**The neighbor** first weighs every pruning, tying and untying, and each graft with its best join.
+If none of those would help, he weighs every bridge that's offered, and keeping a fork's branches.
+His plan opens with the bridge and the tick that he means. His measure is how near each of the twelve
+comes to bearing this year, and how many tips the tree has, up to twelve.
 
 **Requests.** Each winter the neighbors ask for two of the twelve that grow on the tree as the winter
 finds it, or for fewer if fewer grow there. Those never asked for come first, then those asked for
@@ -97,6 +102,10 @@ These are proved too:
   saved if it's the other way round. No other tip is called either, nor is one that's cut off or
   grafted over. A doomed tip isn't also said to starve. The plan's other lines about the tips, and
   their order, are only tested.
+- **The neighbor** has no suggestion only when no job would help by his measure, of all that you
+  could do now with no bridge or with one of a third variety. What he suggests is such a job, and
+  helps. It's his first thought if he has one, and otherwise no such job would help more. His
+  measure, and which jobs he thinks of first, are only tested.
 - **Wood.** A neighbor's twig can be grafted once in a winter, and a cutting any number of times.
   Either serves as a bridge, even once it's grafted. A twig isn't brought before its year or while
   it's on the tree, and otherwise is left out only when the basket is full, with three.
@@ -143,7 +152,7 @@ people have saved, and `stet check` stops such a change until it's accepted.
   height, and the roots' sap and the weather. A slow model of the sap has its own heights and joins,
   and is compared on generated trees, with bridges and ties.
 - The first tree, the year in which each twig is due, the order of the basket, and the wishes.
-- The advice, the places and bridges that are offered for a twig, the autumn's news and the ribbons.
+- The places that are offered for a twig, the order of its bridges, the autumn's news and the ribbons.
 - That a saved game reads back as it was written, including two from earlier versions. A game from
   before there were requests has spent nothing, and its favors are worked out from its album.
 - All that the page shows, and the rest of what it does. One test sets each branch's card beside the

@@ -6,15 +6,47 @@ import ./jobs { Job }
 import ./joins
 import ./varieties { Variety, twelve }
 
+// Says that a bridge, if there's one, is of a third variety.
+spec fn is_third(stock: Variety?, bridge: Variety?, twig: Variety) -> Bool {
+  bridge is none or (bridge != stock and bridge != twig)
+}
+
+spec fn has_odd_bridge(game: Game, job: Job) -> Bool {
+  job is :graft(place, twig, bridge) | :splice(place, twig, bridge)
+    and not is_third(game.tree().stock(place), bridge, twig)
+}
+
+// The page offers every job that can be done, but for those.
+spec fn is_offered(game: Game, job: Job) -> Bool {
+  game.try_out(job) is not none and not has_odd_bridge(game, job)
+}
+
 // The ways to graft a twig in a place, best join first. A none is the way without a bridge.
 pub fn ways_to_graft(game: Game, place: Place, twig: Variety) -> List<Variety?> {
+  claim every bridge in result { is_third(game.tree().stock(place), bridge, twig) }
+  claim every bridge: Variety? {
+    if is_offered(game, :graft(place, twig, bridge)) { result.has(bridge) }
+  }
+
   stock = game.tree().stock(place) else return []
   var ways: List<Variety?> = [none]
-  for piece in game.bridges() {
+  pieces = game.bridges()
+  for at, piece in pieces {
+    invariant ways.has(none) and every way in ways { is_third(stock, way, twig) }
+    invariant every seen in pieces[..at] { seen == stock or seen == twig or ways.has(seen) }
+
     if piece != stock and piece != twig { ways.push(piece) }
   }
 
+  prove every bridge: Variety? {
+    if is_offered(game, :graft(place, twig, bridge)) { ways.has(bridge) }
+  }
+
   ways.retain(bridge => Job.graft(place, twig, bridge).done_to(game.tree()) is not none)
+  prove every bridge: Variety? {
+    if is_offered(game, :graft(place, twig, bridge)) { ways.has(bridge) }
+  }
+
   ways.sort_by(bridge => (bridge is not none, -joins.quality(stock, bridge, twig)))
   ways
 }
@@ -24,7 +56,10 @@ pub fn best_graft(game: Game, place: Place, twig: Variety) -> Job? {
   :graft(place, twig, try ways_to_graft(game, place, twig).first())
 }
 
-fn candidates(game: Game) -> List<Job> {
+// These have only the best join for each graft, and keep no fork's branches.
+fn obvious_jobs(game: Game) -> List<Job> {
+  claim every job in result { not has_odd_bridge(game, job) }
+
   tree = game.tree()
   twigs = game.twigs()
   var found = List<Job>()
@@ -32,6 +67,68 @@ fn candidates(game: Game) -> List<Job> {
     if not jobs.is_site(tree, place) { continue }
     found.extend([Job.prune(place), :tie(place), :untie(place)])
     found.extend(twigs.filter_map(twig => best_graft(game, place, twig)))
+  }
+
+  found
+}
+
+fn grafts_of(game: Game, place: Place, twig: Variety) -> List<Job> {
+  claim every job in result { not has_odd_bridge(game, job) }
+  claim every job: Job {
+    if is_offered(game, job) and job.place() == place and job.twig() == twig { result.has(job) }
+  }
+
+  // A graft that can keep a fork's branches could also take them off.
+  prove every bridge: Variety? {
+    if is_offered(game, :splice(place, twig, bridge)) {
+      is_offered(game, :graft(place, twig, bridge))
+    }
+  }
+
+  ways = ways_to_graft(game, place, twig)
+  grafts = ways.map(bridge => Job.graft(place, twig, bridge))
+  splices = ways.map(bridge => Job.splice(place, twig, bridge))
+  prove every bridge in ways {
+    grafts.has(:graft(place, twig, bridge)) and splices.has(:splice(place, twig, bridge))
+  }
+
+  prove every job: Job {
+    if is_offered(game, job)
+        and job is :graft(at, wood, bridge) | :splice(at, wood, bridge)
+        and at == place
+        and wood == twig {
+      is_offered(game, :graft(place, twig, bridge))
+        and ways.has(bridge)
+        and (grafts.has(job) or splices.has(job))
+    }
+  }
+
+  grafts + splices
+}
+
+fn all_jobs(game: Game) -> List<Job> {
+  claim every job in result { not has_odd_bridge(game, job) }
+  claim every job: Job {
+    if is_offered(game, job) { result.has(job) }
+  }
+
+  twigs = game.twigs()
+  var found = List<Job>()
+  for place in 0..place_count {
+    invariant every job in found { not has_odd_bridge(game, job) }
+    invariant every job: Job {
+      if is_offered(game, job) and job.place() < place { found.has(job) }
+    }
+
+    grafts = twigs.flat_map(twig => grafts_of(game, place, twig))
+    prove every job: Job {
+      if is_offered(game, job) and job.place() == place and job.twig() is some(twig) {
+        twigs.has(twig) and grafts_of(game, place, twig).has(job) and grafts.has(job)
+      }
+    }
+
+    found.extend([Job.prune(place), :tie(place), :untie(place)])
+    found.extend(grafts)
   }
 
   found
@@ -51,35 +148,55 @@ fn worth(summer: Summer) -> Int {
   50 * min(summer.crops.size, twelve.size) + twelve.sum(variety => worth_of(summer, variety))
 }
 
-// The page offers every job that can be done, so long as any bridge is of a third variety.
-spec fn is_offered(game: Game, job: Job) -> Bool {
-  if job is :graft(place, twig, some(piece)) | :splice(place, twig, some(piece)) {
-    if piece == twig or piece == game.tree().stock(place) { return false }
-  }
-
-  game.try_out(job) is not none
-}
-
 // What a job adds to the worth of this year's harvest. One that can't be done adds nothing.
 spec fn gain(game: Game, job: Job) -> Int {
   tree = game.try_out(job) else return 0
   worth(game.forecast(tree)) - worth(game.forecast(game.tree()))
 }
 
-// The job that does most for this year's harvest, or none if no job would help.
-pub fn suggest(game: Game) -> Job? {
+// The first of these jobs that does most for this year's harvest, or none if none would help.
+fn best_of(game: Game, candidates: [Job]) -> Job? {
   claim match result {
-    some(job) => is_offered(game, job) and gain(game, job) > 0
-    none => every job: Job { not is_offered(game, job) or gain(game, job) <= 0 }
+    some(job) => candidates.has(job)
+      and gain(game, job) > 0
+      and every other in candidates { gain(game, other) <= gain(game, job) }
+    none => every other in candidates { gain(game, other) <= 0 }
   }
 
   var best: Job? = none
   var best_worth = worth(game.forecast(game.tree()))
-  for job in candidates(game) {
+  spec as_it_is = best_worth
+  for at, job in candidates {
+    invariant if best is some(it) { candidates.has(it) and gain(game, it) > 0 }
+    invariant best_worth == as_it_is + if best is some(it) { gain(game, it) } else { 0 }
+    invariant every other in candidates[..at] { as_it_is + gain(game, other) <= best_worth }
+
     tree = game.try_out(job) else continue
     job_worth = worth(game.forecast(tree))
     if job_worth > best_worth { (best, best_worth) = (job, job_worth) }
   }
 
   best
+}
+
+pub fn first_thought(game: Game) -> Job? { best_of(game, obvious_jobs(game)) }
+
+// The neighbor weighs the other bridges, and keeping a fork's branches, only if nothing obvious
+// would help.
+pub fn suggest(game: Game) -> Job? {
+  claim match result {
+    some(job) => is_offered(game, job) and gain(game, job) > 0
+    none => every job: Job { not is_offered(game, job) or gain(game, job) <= 0 }
+  }
+
+  claim if first_thought(game) is some(obvious) {
+    result == obvious
+  } else if result is some(best) {
+    every job: Job {
+      not is_offered(game, job) or gain(game, job) <= gain(game, best)
+    }
+  }
+
+  if first_thought(game) is some(job) { return job }
+  best_of(game, all_jobs(game))
 }

@@ -2,7 +2,7 @@ import ./garden { Garden }
 import ./helpers { advised_game }
 
 test "following advice tastes nearly all twelve, and most often wins" {
-  games = List.filled_by(12, seed => advised_game(u32(seed), 12))
+  games = List.filled_by(12, seed => advised_game(u32(seed), 12, is_thorough: true))
   expect games.count(game => game.is_won()) >= 9
   expect games.all(game => game.tasted().size >= 11)
 }

@@ -1,8 +1,10 @@
 import json
 import test_tabs { BrowserTab, css, open_tab, wait }
-import ./helpers { near_win_in, third_winter }
+import ./advice
+import ./helpers { advised_game, near_win_in, third_winter }
 import ./page_helpers {
-  ask_button, do_job, first_winter, graft, grow, keep_box, marker, open_game, purse, tend,
+  ask_button, do_job, first_winter, graft, grow, keep_box, marker, open_game, plan, purse,
+  saved_game, tend,
 }
 
 with test_tabs
@@ -183,4 +185,19 @@ test "while a plain job would help, that's still what he suggests" {
   var game = near_win_in(6)
   game.undo()
   expect ask(open_game(game)) == "free: Prune A11"
+}
+
+test "his plan has the bridge and the tick that he means, whatever plan it replaces" {
+  // In this second winter, his first thoughts run out with a day left.
+  var game = advised_game(1, 1)
+  game.begin_winter()
+  while advice.first_thought(game) is some(job) { expect game.work(job) }
+  tab = open_game(game)
+
+  // At A2 that same bridge is chosen already, from a list in another order.
+  plan(tab, :graft(each(1, 5), :lamplighter, none))
+  expect ask(tab) == "free: Graft Lamplighter at A"
+  expect tab.value("Bridge") == "thunderhead" and tab.is_checked(keep_box)
+  tab.click("Do it (1 day)")
+  expect saved_game(tab).days.last()?.job == :splice(1, :lamplighter, :thunderhead)
 }

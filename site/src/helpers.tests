@@ -51,11 +51,16 @@ pub fn Patchwork.tree(self) -> Tree {
 }
 
 // Plays a game by following advice, and stops in this year's autumn if it hasn't ended by then.
-pub fn advised_game(seed: u32, years: Int) -> Game {
+// Unless it's thorough, it takes only the neighbor's first thoughts.
+pub fn advised_game(seed: u32, years: Int, is_thorough: Bool = false) -> Game {
   var game = Game(Garden { seed })
   while not game.is_over() and game.album.size < years {
     game.begin_winter()
-    while advice.suggest(game) is some(job) { expect game.work(job) }
+    loop {
+      suggestion = if is_thorough { advice.suggest(game) } else { advice.first_thought(game) }
+      expect game.work(suggestion else break)
+    }
+
     game.ripen()
   }
 
