@@ -2,10 +2,14 @@ import random
 import test_tabs { BrowserTab, css }
 import ./frame
 import ./game { Game }
-import ./helpers { careless_game, possible_jobs, possible_splices, taken_by_summer, third_winter }
+import ./helpers {
+  careless_game, play_year, possible_jobs, possible_splices, taken_by_summer, third_winter,
+}
 import ./page_helpers { first_winter, grow, lean_ladybird, marker, open_game, plan, saved_game }
 
 with test_tabs
+
+const only_withering = "Ladybird is left with only withering tips"
 
 test "a first lean summer is only called starving" {
   tab = open_game(first_winter())
@@ -21,7 +25,7 @@ test "a plan says that its graft will kill the tip beside it" {
   tab.click("Pick up Thunderhead")
   tab.click(marker(10))
   expect tab.texts(css(".effects li"))
-    == ["Ladybird at A12 will wither 3/7", "Thunderhead will bear 5/5"]
+    == [only_withering, "Ladybird at A12 will wither 3/7", "Thunderhead will bear 5/5"]
   expect not tab.has_text(css(".note-card"), "starve") and tab.count(css(".slight")) == 0
   expect tab.attribute(css(".effects li:first-child"), "data-health") == "starving"
 
@@ -40,6 +44,24 @@ test "it says so even if the variety has a better-fed tip" {
   tab.click(marker(10))
   expect tab.texts(css(".effects li"))
     == ["Ladybird at A12 will wither 3/7", "Thunderhead will bear 5/5"]
+}
+
+test "a plan says so when it takes a variety's last living tip, and leaves a dying one" {
+  var game = lean_ladybird(17)
+  play_year(edit game, [:graft(9, :ladybird, none)])
+  tab = open_game(game)
+  expect tab.texts(marker(17)) == ["5/7"]
+  expect tab.name_of(marker(9)) == "Ladybird tip C2: 3 sap, starving, will wither"
+  plan(tab, :prune(17))
+  expect tab.texts(css(".effects li")) == [only_withering]
+
+  for job in [Job.prune(9), :tie(17), :prune(2)] {
+    tab.press_in("Close", "enter")
+    plan(tab, job)
+    expect not tab.has_text(css(".note-card"), only_withering)
+  }
+
+  expect tab.texts(css(".effects li")).has("Ladybird at C2 is saved 6/7")
 }
 
 test "a plan says that its pruning saves a tip" {
