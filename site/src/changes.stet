@@ -13,6 +13,7 @@ pub data Change { key variety: Variety, before: Crop?, after: Crop? }
 // The gravest news comes first.
 pub table Verdict | label: Str {
   lost            | "loses its last tip"
+  only_withering  | "is left with only withering tips"
   doomed          | "will wither"
   stops_bearing   | "stops bearing"
   saved           | "is saved"
@@ -79,6 +80,13 @@ fn fate_line(job: Job, before: Summer, after: Summer, tip: Crop) -> Line? {
   Line { verdict: if withers { :doomed } else { :saved }, variety: tip.variety, tip }
 }
 
+// Says that the next winter finds one of this variety's tips.
+spec fn survives(summer: Summer, variety: Variety) -> Bool {
+  any tip in summer.crops {
+    tip.variety == variety and growth.grown(summer, tip.place) is not none
+  }
+}
+
 // `after` is the summer with the job done, and `before` the one without it.
 pub fn lines(job: Job, before: Summer, after: Summer) -> List<Line> {
   // Every tip that the job would doom or save is named, and no other is called doomed or saved.
@@ -104,6 +112,15 @@ pub fn lines(job: Job, before: Summer, after: Summer) -> List<Line> {
   claim every line in result {
     if is_planned and line.verdict == :starts_starving and line.tip is some(tip) {
       fate(job, before, after, tip.place) != :doomed
+    }
+  }
+
+  // No job costs one of the twelve its last living tip without saying so.
+  claim every variety in twelve {
+    if survives(before, variety) and not survives(after, variety) {
+      any line in result {
+        line.variety == variety and line.verdict is :lost | :only_withering
+      }
     }
   }
 
