@@ -21,10 +21,11 @@ Each winter the neighbors bring up to three twigs, and you have four fine days. 
 
 The numbers on the tree are next summer's sap, and they're exact. A tip that will wither is crossed
 out in black. Every job shows what it would do before you do it, including which tips of the twelve
-it would doom or save, and can be undone until the winter ends. While a plan or a branch's card is
-open, the tree shows the name of each branch that it mentions. If you're stuck, ask a neighbor, who
-looks only one job ahead. Then let the tree grow. Each autumn brings a labeled harvest, and a drawing
-for the album that you can save as an SVG file. The almanac explains the rest.
+it would doom or save, and whether it would leave a variety with no tip or only withering ones. It
+can be undone until the winter ends. While a plan or a branch's card is open, the tree shows the name
+of each branch that it mentions. If you're stuck, ask a neighbor, who looks only one job ahead. Then
+let the tree grow. Each autumn brings a labeled harvest, and a drawing for the album that you can
+save as an SVG file. The almanac explains the rest.
 
 **A card opens where you can see it,** be it a branch's, a twig's or a plan, and even in place of
 another. Its heading is in the window and clear of the picture, and so are a branch's buttons.
@@ -100,8 +101,11 @@ These are proved too:
 - **Plans.** A plan names every tip of the twelve that its job would doom or save, with its variety,
   branch and planned sap. A tip is doomed if it would wither with the job and not without it, and
   saved if it's the other way round. No other tip is called either, nor is one that's cut off or
-  grafted over. A doomed tip isn't also said to starve. The plan's other lines about the tips, and
-  their order, are only tested.
+  grafted over. A doomed tip isn't also said to starve. If one of the twelve has a tip that would
+  live through the summer without the job, and none with it, the plan says that it loses its last tip
+  or is left with only withering ones, and never that it will starve. It's said to have only
+  withering tips just when that's so and it still has a tip. The plan's other lines about the tips,
+  and their order, are only tested.
 - **The neighbor** has no suggestion only when no job would help by his measure, of all that you
   could do now with no bridge or with one of a third variety. What he suggests is such a job, and
   helps. It's his first thought if he has one, and otherwise no such job would help more. His

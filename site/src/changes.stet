@@ -43,7 +43,7 @@ pub fn between(before: Summer, after: Summer) -> List<Change> {
     .filter(change => change.before?.sap != change.after?.sap)
 }
 
-// A line of a plan. `tip` is the one that it's about, as the job would leave it.
+// A line of a plan. `tip` is the one that it's about, if there's one, as the job would leave it.
 pub data Line { verdict: Verdict, variety: Variety, tip: Crop? }
 
 pub fn Line.place(self) -> Place? { @tip?.place }
@@ -87,6 +87,88 @@ spec fn survives(summer: Summer, variety: Variety) -> Bool {
   }
 }
 
+spec fn dies_out(before: Summer, after: Summer, variety: Variety) -> Bool {
+  survives(before, variety) and not survives(after, variety)
+}
+
+spec fn Line.warns_of(self, variety: Variety) -> Bool {
+  @variety == variety and @verdict is :lost | :only_withering
+}
+
+// A warning is no false alarm, and a variety that dies out isn't said merely to starve.
+spec fn Line.is_honest(self, before: Summer, after: Summer) -> Bool {
+  has_tips = after.best(@variety) is not none
+  match @verdict {
+    :lost => not has_tips
+    :only_withering => has_tips and dies_out(before, after, @variety)
+    :starts_starving => not dies_out(before, after, @variety)
+    else => true
+  }
+}
+
+fn has_living_tip(summer: Summer, variety: Variety) -> Bool {
+  claim result == survives(summer, variety)
+
+  summer.crops.any(tip => tip.variety == variety and not growth.will_wither(summer, tip.place))
+}
+
+// The lines that are about a variety as a whole.
+fn variety_lines(before: Summer, after: Summer) -> List<Line> {
+  claim every variety in twelve {
+    if dies_out(before, after, variety) {
+      any line in result { line.warns_of(variety) }
+    }
+  }
+
+  claim every line in result {
+    line.is_honest(before, after) and line.verdict is not :doomed | :saved
+  }
+
+  withering = twelve.filter(variety => {
+    has_living_tip(before, variety)
+      and not has_living_tip(after, variety)
+      and after.best(variety) is not none
+  })
+
+  warnings = withering.map(variety => Line { verdict: :only_withering, variety, tip: none })
+  news = between(before, after)
+    .map(change => Line { verdict: change.verdict(), variety: change.variety, tip: change.after })
+    .filter(line => match line.verdict {
+      :same => false
+      :starts_starving => not withering.has(line.variety)
+      else => true
+    })
+
+  prove every variety in twelve {
+    if dies_out(before, after, variety) and after.best(variety) is none {
+      between(before, after).has(Change { variety, before: before.best(variety), after: none })
+        and news.has(Line { verdict: :lost, variety, tip: none })
+    }
+  }
+
+  prove every variety in twelve {
+    if dies_out(before, after, variety) and after.best(variety) is not none {
+      withering.has(variety) and warnings.has(Line { verdict: :only_withering, variety, tip: none })
+    }
+  }
+
+  prove every line in warnings { line.is_honest(before, after) }
+  prove every line in warnings { line.verdict == :only_withering }
+  prove every change in between(before, after) { change.after == after.best(change.variety) }
+  prove every line in news { line.tip == after.best(line.variety) }
+  prove every line in news { (line.verdict == :lost) == (line.tip is none) }
+  prove every line in news { line.verdict is not :doomed | :saved | :only_withering }
+  prove every line in news { twelve.has(line.variety) }
+  prove every line in news {
+    if line.verdict == :starts_starving {
+      not withering.has(line.variety) and not dies_out(before, after, line.variety)
+    }
+  }
+
+  prove every line in news { line.is_honest(before, after) }
+  warnings + news
+}
+
 // `after` is the summer with the job done, and `before` the one without it.
 pub fn lines(job: Job, before: Summer, after: Summer) -> List<Line> {
   // Every tip that the job would doom or save is named, and no other is called doomed or saved.
@@ -117,12 +199,12 @@ pub fn lines(job: Job, before: Summer, after: Summer) -> List<Line> {
 
   // No job costs one of the twelve its last living tip without saying so.
   claim every variety in twelve {
-    if survives(before, variety) and not survives(after, variety) {
-      any line in result {
-        line.variety == variety and line.verdict is :lost | :only_withering
-      }
+    if dies_out(before, after, variety) {
+      any line in result { line.warns_of(variety) }
     }
   }
+
+  claim every line in result { line.is_honest(before, after) }
 
   fates = after.crops.filter_map(tip => fate_line(job, before, after, tip))
   prove if is_planned {
@@ -135,15 +217,22 @@ pub fn lines(job: Job, before: Summer, after: Summer) -> List<Line> {
     }
   }
 
-  news = between(before, after)
-    .map(change => Line { verdict: change.verdict(), variety: change.variety, tip: change.after })
-    .filter(line => match line.verdict {
-      :same => false
-      :starts_starving => not fates.any(it => it.verdict == :doomed and it.place() == line.place())
-      else => true
-    })
+  news = variety_lines(before, after).filter(line => {
+    line.verdict != :starts_starving
+      or not fates.any(it => it.verdict == :doomed and it.place() == line.place())
+  })
 
+  prove every line in fates { line.verdict is :doomed | :saved }
   prove every line in news { line.verdict is not :doomed | :saved }
+  prove every variety in twelve {
+    if dies_out(before, after, variety) {
+      any line in news { line.warns_of(variety) }
+    }
+  }
+
+  prove every line in fates { (fates + news).has(line) }
+  prove every line in news { (fates + news).has(line) }
+  prove every line in fates + news { fates.has(line) or news.has(line) }
   (fates + news).sorted_by(line => Int(line.verdict))
 }
 

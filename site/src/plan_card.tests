@@ -3,9 +3,11 @@ import test_tabs { BrowserTab, css }
 import ./frame
 import ./game { Game }
 import ./helpers {
-  careless_game, play_year, possible_jobs, possible_splices, taken_by_summer, third_winter,
+  careless_game, places_of, play_year, possible_jobs, possible_splices, taken_by_summer,
+  third_winter,
 }
 import ./page_helpers { first_winter, grow, lean_ladybird, marker, open_game, plan, saved_game }
+import ./varieties { Variety, twelve }
 
 with test_tabs
 
@@ -91,6 +93,11 @@ test "a fork's only branch isn't counted" {
   expect tab.texts(css(".purpose")) == ["Plain fork A1 comes off, with the branch on it."]
 }
 
+fn tips_of(game: Game, variety: Variety) -> List<Int> {
+  tree = game.tree()
+  places_of(tree).filter(place => tree.is_tip(place) and tree.wood(place) == variety)
+}
+
 // What a plan should say of life and death, found by playing the summer with the job and without.
 fn played_fates(game: Game, job: Job) -> List<Text> {
   var worked = copy game
@@ -108,7 +115,14 @@ fn played_fates(game: Game, job: Job) -> List<Text> {
     }
   }
 
-  doomed + saved
+  dying_out = twelve.filter(variety => {
+    (without, tips) = (tips_of(game, variety), tips_of(worked, variety))
+    without.any(tip => not lost_without.has(tip))
+      and not tips.is_empty()
+      and tips.all(tip => lost_with.has(tip))
+  })
+
+  dying_out.map(variety => "{variety.label} is left with only withering tips") + doomed + saved
 }
 
 test "a plan names just the tips that its job really dooms or saves" {
@@ -125,7 +139,7 @@ test "a plan names just the tips that its job really dooms or saves" {
   told = jobs.map(job => (job, played_fates(game, job)))
   tab = open_game(game)
   for kind in [
-    told.filter(((_, fates)) => fates.any(fate => fate.contains("wither"))),
+    told.filter(((_, fates)) => fates.any(fate => fate.contains("will wither"))),
     told.filter(((_, fates)) => fates.any(fate => fate.contains("saved"))),
     told.filter(((job, _)) => dying.has(job.place())),
     told.filter(((_, fates)) => fates.is_empty()),
@@ -157,7 +171,7 @@ test "a ticked plan shows the tree that it leaves, and the kept tips that it doo
   tab = open_game(game)
   for kind in [
     told.filter(((job, fates)) => fates.any(it => it.contains("at {frame.name(job.place())}"))),
-    told.filter(((_, fates)) => fates.any(fate => fate.contains("wither"))),
+    told.filter(((_, fates)) => fates.any(fate => fate.contains("will wither"))),
     told.filter(((_, fates)) => fates.any(fate => fate.contains("saved"))),
   ] {
     expect not kind.is_empty()
@@ -170,5 +184,27 @@ test "a ticked plan shows the tree that it leaves, and the kept tips that it doo
       expect tree_shown(tab) == planned and saved_game(tab).days[0].job == job
       tab.press_in("Undo", "enter")
     }
+  }
+}
+
+test "a plan warns of only withering tips where the summer really takes the variety's last" {
+  set_time_limit(120s)
+
+  // In the first two winters the job dooms the last tips, and in the others it takes them off.
+  (seed, years) = each((2, 6), (66, 6), (21, 4), (46, 6))
+  game = careless_game(u32(seed), years)
+  var fatal = (possible_jobs(game) + possible_splices(game)).filter(
+    job => played_fates(game, job).any(fate => fate.contains("only withering"))
+  )
+  var dice = random.new(1)
+  dice.shuffle(edit fatal)
+  tab = open_game(game)
+  for job in fatal[..4] {
+    plan(tab, job)
+    lines = tab.texts(css(".effects li"))
+    fates = played_fates(game, job)
+    expect lines.filter(line => line.contains("wither") or line.contains("saved")) == fates
+    expect not lines.any(line => line.starts_with("{fates[0].cut(' ').0} will starve"))
+    tab.press_in("Close", "enter")
   }
 }
