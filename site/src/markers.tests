@@ -1,7 +1,7 @@
 import random
-import test_tabs { BrowserTab, css }
+import test_tabs { BrowserTab, css, role, wait }
 import ./game { Game }
-import ./helpers { careless_game, possible_jobs, taken_by_summer }
+import ./helpers { careless_game, possible_jobs, taken_by_summer, third_winter }
 import ./page_helpers { first_winter, lean_ladybird, marker, open_game, open_phone, plan }
 
 with test_tabs
@@ -87,4 +87,19 @@ test "the key and the almanac explain the mark" {
   expect tab.has_text(css(".key"), "A tip that's crossed out in black will wither.")
   tab.click("Almanac")
   expect tab.has_text(css(".lessons"), "will wither in the coming summer is crossed out in black.")
+}
+
+test "a click reaches a branch that another's tooltip covers" {
+  tab = open_game(third_winter())
+  tab.resize(1366, 768)
+  tab.hover(marker(11))
+  wait(1s)
+  expect tab.texts(role(:tooltip)) == ["Ladybird tip A12: 8 sap, 1 apple"]
+  expect tab.bounding_box(role(:tooltip)).overlaps(tab.bounding_box(marker(4)))
+
+  // This is the middle of A1, in the picture's own units.
+  tab.point_at(css(".picture"), -245.0, -262.0)
+  tab.pointer_down()
+  tab.pointer_up()
+  expect tab.texts(css(".note-card h3")) == ["Plain fork A1"]
 }
