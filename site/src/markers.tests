@@ -1,8 +1,10 @@
 import random
 import test_tabs { BrowserTab, css, role, wait }
 import ./game { Game }
-import ./helpers { careless_game, possible_jobs, taken_by_summer, third_winter }
-import ./page_helpers { first_winter, lean_ladybird, marker, open_game, open_phone, plan }
+import ./helpers { careless_game, places_of, possible_jobs, taken_by_summer, third_winter }
+import ./page_helpers {
+  first_winter, lean_ladybird, marker, middle_of, open_game, open_phone, plan,
+}
 
 with test_tabs
 
@@ -102,4 +104,31 @@ test "a click reaches a branch that another's tooltip covers" {
   tab.pointer_down()
   tab.pointer_up()
   expect tab.texts(css(".note-card h3")) == ["Plain fork A1"]
+}
+
+test "whichever tooltip is showing, a branch that it covers takes its own click" {
+  set_time_limit(120s)
+
+  game = third_winter()
+  tab = open_game(game)
+  tab.resize(1366, 768)
+  tab.set_frame_rate(10)
+  places = places_of(game.tree())
+  boxes = tab.bounding_boxes(css(".marker .halo"))
+  var covered = 0
+  for rested in places {
+    tab.hover(marker(rested))
+    wait(1s)
+    tooltip = tab.bounding_box(role(:tooltip))
+    under = boxes.find_where(box => tooltip.overlaps(middle_of(box))) else continue
+    point = limbs.curve_of(places[under]).end
+    tab.point_at(css(".picture"), point.x, point.y)
+    tab.pointer_down()
+    tab.pointer_up()
+    expect tab.texts(css(".note-card h3")) == [words.branch(game.tree(), places[under])]
+    tab.press("escape")
+    covered += 1
+  }
+
+  expect covered >= 10
 }

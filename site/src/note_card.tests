@@ -1,9 +1,10 @@
 import random
-import test_tabs { BoundingBox, BrowserTab, css, wait }
+import test_tabs { BrowserTab, css, wait }
 import ./frame
 import ./helpers { third_winter }
 import ./page_helpers {
-  ask_button, is_in_sight, keep_box, lean_ladybird, marker, open_game, open_phone, plan, saved_game,
+  ask_button, is_in_sight, keep_box, lean_ladybird, marker, middle_of, open_game, open_phone, plan,
+  saved_game,
 }
 
 with test_tabs
@@ -147,15 +148,8 @@ test "a double click on a branch doesn't press the button that its plan scrolls 
   tab.click("Take a cutting of Ladybird")
   tab.scroll_by(css(".masthead h1"), 0.0, -2000.0)
   wait(1s)
-  branch = tab.bounding_box(marker(11))
+  pointer = middle_of(tab.bounding_box(marker(11)))
   tab.double_click(marker(11))
-  pointer = BoundingBox {
-    x: branch.x + branch.width / 2.0,
-    y: branch.y + branch.height / 2.0,
-    width: 1.0,
-    height: 1.0,
-  }
-
   expect tab.bounding_box("Do it (1 day)").overlaps(pointer) and tab.is_visible("4 days left")
 }
 

@@ -1,5 +1,5 @@
 import json
-import test_tabs { BrowserTab, css, open_blank_tab, wait }
+import test_tabs { BoundingBox, BrowserTab, css, open_blank_tab, wait }
 import ./frame { Place }
 import ./game { Game }
 import ./garden { Garden }
@@ -32,6 +32,10 @@ pub fn is_in_sight(tab: BrowserTab, target: Str, window_height: Int = 740) -> Bo
   box.y > -1.0
     and box.y + box.height < F64(window_height + 1)
     and not box.overlaps(tab.bounding_box(css(".scene")))
+}
+
+pub fn middle_of(box: BoundingBox) -> BoundingBox {
+  BoundingBox { x: box.x + box.width / 2.0, y: box.y + box.height / 2.0, width: 1.0, height: 1.0 }
 }
 
 pub fn first_winter() -> Game { Game(Garden { seed: 1 }) }
