@@ -200,6 +200,7 @@ people have saved, and `stet check` stops such a change until it's accepted.
   will wither with the job or without it isn't listed as doomed.
 - A dying tip stays crossed out while its place is offered to a twig, though the number there is
   then the twig's. A screen reader hears both.
+- A tooltip lets clicks through to what's under it, so the mouse can't rest on the tooltip itself.
 - A branch that the keyboard reaches is brought toward the middle of the frame, at the same zoom.
 - When no place is offered for a twig, its card says that there's nowhere to graft it. If there's
   still a branch, such as a variety's last tip, the card adds that it can be replaced. If there's a

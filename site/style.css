@@ -84,6 +84,9 @@ h1, h2, h3 { font-family: var(--font-heading) }
 .note-card { display: grid; align-content: start; gap: 0.6rem }
 .note-card > header { display: flex; align-items: center; justify-content: space-between }
 
+/* A tooltip often covers the next branch, which still has to get its click. */
+.tooltip-box { pointer-events: none }
+
 .apple { width: 2.4rem; height: 2.5rem; flex: none }
 .wish { color: var(--apple-red) }
 .wish svg { fill: currentColor }

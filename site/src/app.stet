@@ -82,7 +82,7 @@ view Page() {
         }
       </tabs.Panel>
     </main>
-    <tooltips.Tooltips/>
+    <tooltips.Tooltips popup_class="tooltip-box"/>
     <toasts.ToastList/>
     <dialog.ConfirmDialog/>
   </div>
