@@ -1,7 +1,7 @@
 import json
 import test_tabs { BrowserTab, css, open_tab, wait }
 import ./helpers { advised_game, third_winter }
-import ./page_helpers { ask_button, end_winter, first_winter, open_game, tend }
+import ./page_helpers { ask_button, end_winter, first_winter, open_game, purse, tend }
 
 with test_tabs
 
@@ -154,4 +154,24 @@ test "a spring that's cut short doesn't last for ever" {
   end_winter(tab)
   wait(10s)
   expect tab.texts(css(".notebook h2")) == ["Autumn, year 1"]
+}
+
+const new_tree = "The saved tree couldn't be read, so here's a new one."
+
+const same_tree =
+  "Another tab saved a game that this page can't read, so here's your tree as it was."
+
+test "another tab's unreadable game leaves this tree as it was, and the page says so" {
+  tab = open_game(third_winter())
+  tab.store(:local, "game", "a later version's game")
+  expect tab.texts(css(".alert")) == [same_tree]
+  expect tab.texts(css(".notebook h2")) == ["Winter, year 3 of 12"] and tab.is_visible("2 favors")
+
+  afresh = open_tab("/")
+  expect afresh.texts(css(".alert")) == [new_tree]
+  expect afresh.texts(css(".notebook h2")) == ["Winter, year 1 of 12"]
+
+  tab.click("Buy compost")
+  expect tab.count(css(".alert")) == 0 and purse(tab) == "4 days left, 1 favor, 124 sap"
+  expect tab.stored(:local, "game.unread") == "a later version's game"
 }
