@@ -1,7 +1,7 @@
 import json
 import test_tabs { BrowserTab, css, open_tab, wait }
 import ./helpers { advised_game, third_winter }
-import ./page_helpers { ask_button, end_winter, first_winter, open_game, purse, tend }
+import ./page_helpers { ask_button, do_job, end_winter, first_winter, open_game, purse, tend }
 
 with test_tabs
 
@@ -140,6 +140,7 @@ test "a game goes on in a browser that can't save it" {
 test "a saved game that can't be read is set aside by a new tree, and not erased" {
   tab = open_tab("/")
   tab.store(:local, "game", "a later version's game")
+  expect tab.texts(css(".alert")) == [same_tree]
   tab.click("New tree")
   expect tab.stored(:local, "game.unread") == "a later version's game"
   expect tab.count(css(".alert")) == 0
@@ -168,10 +169,50 @@ test "another tab's unreadable game leaves this tree as it was, and the page say
   expect tab.texts(css(".notebook h2")) == ["Winter, year 3 of 12"] and tab.is_visible("2 favors")
 
   afresh = open_tab("/")
+  afresh.hide()
+  afresh.show()
   expect afresh.texts(css(".alert")) == [new_tree]
   expect afresh.texts(css(".notebook h2")) == ["Winter, year 1 of 12"]
 
   tab.click("Buy compost")
   expect tab.count(css(".alert")) == 0 and purse(tab) == "4 days left, 1 favor, 124 sap"
   expect tab.stored(:local, "game.unread") == "a later version's game"
+}
+
+type Happening = unreadable_save | readable_save | own_move | reopening
+
+test "whatever came before, only a page that opened on an unreadable game calls its tree new" {
+  set_time_limit(120s)
+
+  tab = open_game(third_winter())
+  all = Happening.all
+  history = [Happening.unreadable_save, all[each(0..4)], all[each(0..4)], all[each(0..4)]]
+  var told: List<Text> = []
+  for turn, happening in history {
+    notebook = tab.texts(css(".notebook"))
+    match happening {
+      :unreadable_save => {
+        tab.store(:local, "game", "a later version's game {turn}")
+        expect tab.texts(css(".notebook")) == notebook
+        told = [same_tree]
+      }
+      :readable_save => {
+        tab.store(:local, "game", json.encode(third_winter()))
+        told = []
+      }
+      :own_move => {
+        do_job(tab, :prune(1 + turn % 3))
+        told = []
+      }
+      :reopening => {
+        tab.reload()
+        if not told.is_empty() {
+          expect tab.texts(css(".notebook h2")) == ["Winter, year 1 of 12"]
+          told = [new_tree]
+        }
+      }
+    }
+
+    expect tab.texts(css(".alert")) == told
+  }
 }
