@@ -173,6 +173,7 @@ people have saved, and `stet check` stops such a change until it's accepted.
   that outlines pass under name tags by the order of drawing. Neither test sees pixels.
 - That a move is refused when another tab has changed the game, that what has closed stays closed,
   and that spring always ends.
+- What the page says of a game that it can't read, and that a click gets through a tooltip.
 - That the game can be won. Doing all that the neighbor would suggest, if advice were free, wins at
   least nine of twelve sample gardens. With today's numbers, a search outside this project found a
   win, with no favors spent, for each of the million gardens that the page can deal, and `Game`
@@ -221,8 +222,10 @@ people have saved, and `stet check` stops such a change until it's accepted.
 - The three apples that you most want are drawn from the six delicate ones for each new tree.
 - The game ends when all twelve bear together, or with the twelfth autumn.
 - The album needn't be proof against editing by hand, beyond what's checked when a game is read.
-- A saved game that can't be read isn't offered back. The page says so and starts a new tree, and
-  the old text stays in the browser under `game.unread`.
+- A saved game that can't be read isn't offered back. A page that opens on one says so and starts a
+  new tree. If another tab saves one, the page says that, and keeps the tree that it had. Either way,
+  the next move sets the unread text aside in the browser, under `game.unread`.
+- "Grow until autumn" doesn't ask about unused days.
 - A browser that's killed may lose its last moves.
 
 ## The code

@@ -70,7 +70,11 @@ view Page() {
     </header>
     if play.was_unreadable {
       <p class="alert warning" role="alert">
-        "The saved tree couldn't be read, so here's a new one."
+        if play.is_stand_in {
+          "The saved tree couldn't be read, so here's a new one."
+        } else {
+          "Another tab saved a game that this page can't read, so here's your tree as it was."
+        }
       </p>
     }
     <main>

@@ -22,6 +22,11 @@ tested claim @passing is none or ripen.running
 
 live saved = storage.slot("game", @first_game)
 
+// The tree is a new one, in place of a game that couldn't be read when the page opened. If another
+// tab saves such a game later, the slot keeps the tree that it had.
+pub var is_stand_in = @saved.is_unreadable
+live other_tabs = storage.watch("game", on.outside_change: @is_stand_in = false)
+
 pub live current = @saved.value
 pub live was_unreadable = @saved.is_unreadable
 pub live season: Season = if @current.is_winter { :winter } else { @passing else :autumn }
