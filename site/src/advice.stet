@@ -11,12 +11,13 @@ spec fn is_third(stock: Variety?, bridge: Variety?, twig: Variety) -> Bool {
   bridge is none or (bridge != stock and bridge != twig)
 }
 
+// A bridge of the stock's wood or the twig's would take, but is no bridge at all.
 spec fn has_odd_bridge(game: Game, job: Job) -> Bool {
   job is :graft(place, twig, bridge) | :splice(place, twig, bridge)
     and not is_third(game.tree().stock(place), bridge, twig)
 }
 
-// The page offers every job that can be done, but for those.
+// The page offers every job that can be done, but for one with such a bridge.
 spec fn is_offered(game: Game, job: Job) -> Bool {
   game.try_out(job) is not none and not has_odd_bridge(game, job)
 }
@@ -179,6 +180,7 @@ fn best_of(game: Game, candidates: [Job]) -> Job? {
   best
 }
 
+// The obvious job that does most, if any would help.
 pub fn first_thought(game: Game) -> Job? { best_of(game, obvious_jobs(game)) }
 
 // The neighbor weighs the other bridges, and keeping a fork's branches, only if nothing obvious

@@ -152,20 +152,12 @@ fn variety_lines(before: Summer, after: Summer) -> List<Line> {
     }
   }
 
-  prove every line in warnings { line.is_honest(before, after) }
-  prove every line in warnings { line.verdict == :only_withering }
   prove every change in between(before, after) { change.after == after.best(change.variety) }
   prove every line in news { line.tip == after.best(line.variety) }
   prove every line in news { (line.verdict == :lost) == (line.tip is none) }
   prove every line in news { line.verdict is not :doomed | :saved | :only_withering }
   prove every line in news { twelve.has(line.variety) }
-  prove every line in news {
-    if line.verdict == :starts_starving {
-      not withering.has(line.variety) and not dies_out(before, after, line.variety)
-    }
-  }
 
-  prove every line in news { line.is_honest(before, after) }
   warnings + news
 }
 

@@ -4,8 +4,7 @@ import icons { Icon }
 import ./bench
 
 pub view NoteCard(title: Str, children: view()) {
-  // A tick or a bridge never shortens the card, since a page that's scrolled to its foot would
-  // slip.
+  // A tick or a bridge never shortens the card, or a page that's scrolled to its foot would slip.
   var least_height = 0.0
 
   // The heading goes last, so that it wins where there's no room for the buttons too.
