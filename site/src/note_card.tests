@@ -163,3 +163,14 @@ test "a wordy card's buttons fit under the picture, in the shortest window that 
     expect is_in_sight(tab, part, window_height: 480)
   }
 }
+
+test "a bridge doesn't scroll a plan whose top has slid behind the picture" {
+  tab = open_phone(third_winter(), 320, height: 568)
+  plan(tab, :splice(2, :ladybird, none))
+  tab.focus("Bridge")
+  tab.scroll_by(css(".purpose"), 0.0, each(100.0, 130.0, 190.0))
+  wait(1s)
+  before = tab.bounding_box(css(".note-card h3"))
+  tab.press("down")
+  expect tab.value("Bridge") != "none" and tab.bounding_box(css(".note-card h3")) == before
+}
