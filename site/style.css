@@ -81,8 +81,12 @@ h1, h2, h3 { font-family: var(--font-heading) }
 
 .passing { margin-top: 4rem; color: var(--faded-ink); font: italic 1.2rem var(--font-heading); text-align: center }
 
-.note-card { display: grid; align-content: start; gap: 0.6rem }
+.note-card { display: grid; align-content: start; gap: 0.6rem; height: max-content }
 .note-card > header { display: flex; align-items: center; justify-content: space-between }
+#card-heading, #card-buttons { scroll-margin-bottom: 0.4rem }
+
+/* The browser would otherwise scroll to make up for what a tick or a bridge changes out of sight. */
+.yard:has(.note-card) { overflow-anchor: none }
 
 /* A tooltip often covers the next branch, which still has to get its click. */
 .tooltip-box { pointer-events: none }
