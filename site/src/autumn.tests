@@ -57,6 +57,28 @@ test "a twig that starves twice withers, and is brought again" {
   expect tab.count(marker(10)) == 0 and tab.is_visible("Pick up Ladybird")
 }
 
+test "two varieties that wither are both named, before growing and in autumn" {
+  tab = open_game(first_winter())
+  graft(tab, "Lamplighter", 10)
+  graft(tab, "Ladybird", 19)
+  grow(tab)
+  tab.click("On to winter")
+  tab.click("Grow until autumn")
+  expect tab.has_text(css("dialog"), "A starving tip of Lamplighter and Ladybird will wither.")
+  tab.click("Grow anyway")
+  wait(3s)
+  expect tab.is_visible("2 tips withered after two starving summers: Lamplighter and Ladybird.")
+}
+
+test "the notebook tells of spring, and then of summer" {
+  tab = open_game(first_winter())
+  end_winter(tab)
+  notebook = css(".notebook h2, .passing")
+  expect tab.texts(notebook) == ["Spring, year 1", "The sap rises, and the joins knit."]
+  wait(1.5s)
+  expect tab.texts(notebook) == ["Summer, year 1", "Each fork takes its share."]
+}
+
 test "a reload in spring neither loses the harvest nor repeats it" {
   tab = open_game(first_winter())
   end_winter(tab)

@@ -1,6 +1,6 @@
 import test_tabs { BrowserTab, css }
 import ./helpers
-import ./page_helpers { first_winter, marker, open_game }
+import ./page_helpers { first_winter, graft, marker, open_game }
 
 with test_tabs
 
@@ -26,6 +26,15 @@ test "a branch's card shows how its fork is divided" {
 
   tab.click(marker(10))
   expect tab.texts(css(".prospects")) == ["It will get 2 sap, which is 2 short of an apple."]
+}
+
+test "a starving tip's card says what a second such summer would do" {
+  tab = open_game(first_winter())
+  graft(tab, "Ladybird", 10)
+  tab.click(marker(10))
+  expect tab.texts(css(".prospects")) == [
+    "It will get 1 sap, which is 6 short of an apple. It will starve, and two such summers in a row would kill it.",
+  ]
 }
 
 test "the keyboard opens a card, and Escape or a second press closes it" {

@@ -9,6 +9,24 @@ import ./page_helpers {
 
 with test_tabs
 
+test "the welcome moves on after the first job" {
+  tab = open_game(first_winter())
+  expect tab.texts(css(".welcome p"))[1].starts_with("Pick up a twig to graft it.")
+  tend(tab, 10, "Prune")
+  expect tab.texts(css(".welcome p"))[1]
+    .starts_with("Choose any branch to see what it's up against")
+}
+
+test "the welcome is shown only in the first winter, and the key only in the first two" {
+  tab = open_game(first_winter())
+  for year in 1..=3 {
+    expect tab.is_visible(css(".welcome")) == (year == 1)
+    expect tab.is_visible(css(".key")) == (year <= 2)
+    grow(tab)
+    tab.click("On to winter")
+  }
+}
+
 test "advice is only a plan until it's taken" {
   tab = open_game(first_winter())
   tab.click(ask_button())

@@ -201,3 +201,19 @@ test "a ticked plan follows another tab's move, and closes if that leaves nothin
   tend(other, 35, "Prune")
   expect tab.count(css(".note-card")) == 0
 }
+
+// README.md gives this as a known limit.
+test "a plan keeps its bridge when another tab turns the wood under it into that variety" {
+  tab = open_game(third_winter())
+  plan(tab, :graft(14, :ladybird, none))
+  tab.type("Bridge", "Harlequin (join 72%)")
+  do_job(open_tab("/"), :splice(6, :harlequin, none))
+  expect tab.value("Bridge") == ""
+
+  var unbridged = saved_game(tab)
+  expect unbridged.work(:graft(14, :ladybird, none))
+  tab.click("Do it (1 day)")
+  bridged = saved_game(tab)
+  expect bridged.tree().branches[14]?.bridge == :harlequin
+  expect bridged.forecast(bridged.tree()).flow == unbridged.forecast(unbridged.tree()).flow
+}

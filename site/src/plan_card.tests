@@ -1,12 +1,14 @@
 import random
-import test_tabs { BrowserTab, css }
+import test_tabs { BrowserTab, css, role }
 import ./frame
 import ./game { Game }
 import ./helpers {
   careless_game, places_of, play_year, possible_jobs, possible_splices, taken_by_summer,
   third_winter,
 }
-import ./page_helpers { first_winter, grow, lean_ladybird, marker, open_game, plan, saved_game }
+import ./page_helpers {
+  first_winter, graft, grow, lean_ladybird, marker, open_game, plan, saved_game,
+}
 import ./varieties { Variety, twelve }
 
 with test_tabs
@@ -91,6 +93,61 @@ test "a fork's only branch isn't counted" {
   tab = open_game(third_winter())
   plan(tab, each(Job.prune(4), :graft(4, :thunderhead, none)))
   expect tab.texts(css(".purpose")) == ["Plain fork A1 comes off, with the branch on it."]
+}
+
+test "a plan says what a tie does, and what untying does" {
+  tab = open_game(first_winter())
+  plan(tab, :tie(5))
+  expect tab.texts(css(".purpose")) == ["A stone halves its height, and stops it from sprouting."]
+  tab.click("Do it (1 day)")
+  plan(tab, :untie(5))
+  expect tab.texts(css(".purpose")) == ["It springs back to its full height, and can sprout again."]
+}
+
+test "a plan says how to feed a twig that wouldn't bear, and Escape steps back from it" {
+  hint = "To feed it, you could go on to prune or tie down a branch near it."
+  tab = open_game(first_winter())
+  tab.click("Pick up Ladybird")
+  tab.press_in(marker(4), "enter")
+  expect tab.is_visible(hint)
+  tab.press_in(marker(5), "enter")
+  expect tab.texts(css(".note-card h3")) == ["Graft Ladybird at A2"] and not tab.is_visible(hint)
+
+  tab.press("escape")
+  expect tab.texts(css(".note-card h3")) == ["Where does Ladybird go?"]
+  tab.press("escape")
+  expect tab.count(css(".note-card")) == 0 and tab.is_visible("4 days left")
+}
+
+test "after a click, Escape brings up the branch's tooltip, which takes the next Escape" {
+  tab = open_game(first_winter())
+  for step in ["Pick up Ladybird", marker(4), marker(5)] { tab.click(step) }
+  for tooltips in [1, 0] {
+    tab.press("escape")
+    expect tab.is_visible("Where does Ladybird go?") and tab.count(role(:tooltip)) == tooltips
+  }
+
+  tab.press("escape")
+  expect tab.count(css(".note-card")) == 0 and tab.is_visible("4 days left")
+}
+
+test "a plan says that a variety stops bearing" {
+  tab = open_game(first_winter())
+  graft(tab, "Ladybird", 5)
+  plan(tab, :tie(5))
+  expect tab.texts(css(".effects li")) == ["Ladybird stops bearing 4/7"]
+  expect tab.count(css(".slight")) == 0
+}
+
+// README.md gives this as a known limit of the dashed markers.
+test "a dashed marker may offer a variety's last living tip, and then the plan warns" {
+  var game = lean_ladybird(17)
+  play_year(edit game, [:graft(9, :ladybird, none)])
+  tab = open_game(game)
+  tab.click("Pick up Satchel")
+  expect tab.texts(css(".marker[data-place='17'] .offer")) == ["9/5"]
+  tab.click(marker(17))
+  expect tab.texts(css(".effects li")) == [only_withering, "Satchel will bear 9/5"]
 }
 
 fn tips_of(game: Game, variety: Variety) -> List<Int> {
