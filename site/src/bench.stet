@@ -62,7 +62,7 @@ pub live summer = if @hand is :planning(job) and play.current.try_out(job) is so
 pub live mentioned: List<Place> = match @hand {
   :looking(place) => [place] + rivals_of(place).filter(rival => play.summer.tree.has(rival))
   :planning(job) => {
-    tips = changes.lines(job, play.summer, @summer).filter_map(line => line.named_place())
+    tips = changes.effects(job, play.summer, @summer).lines.filter_map(line => line.named_place())
     misfits = job.twig().map(twig => play.summer.tree.misfits(job.place(), twig)) else []
     [job.place()] + misfits + tips.filter(tip => tip != job.place())
   }

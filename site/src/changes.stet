@@ -1,16 +1,13 @@
-// What a job would do to each variety, going by its best-fed tip, and which tips it would doom or
-// save, and which requests it would fill or spoil.
+// What a plan says that its job would do. `effects` decides which lines it gets about the tips, and
+// `swayed` which about the requests.
 import ./frame { Place }
 import ./growth
-import ./harvest { Crop, Summer }
+import ./harvest { Crop, Health, Summer }
 import ./jobs { Job }
 import ./requests { Request }
 import ./varieties { Variety, twelve }
 
-// `before` and `after` are the variety's best-fed tip, if it has any.
-pub data Change { key variety: Variety, before: Crop?, after: Crop? }
-
-// The gravest news comes first.
+// What a line of a plan says. The gravest news comes first.
 pub table Verdict | label: Str {
   lost            | "loses its last tip"
   only_withering  | "is left with only withering tips"
@@ -20,27 +17,6 @@ pub table Verdict | label: Str {
   starts_bearing  | "will bear"
   starts_starving | "will starve"
   goes_hungry     | "won't bear yet"
-  same            | ""
-}
-
-fn bears(crop: Crop?) -> Bool { crop?.health() == :fruiting }
-
-pub fn Change.verdict(self) -> Verdict {
-  after = @after else return :lost
-  if bears(@before) != bears(after) {
-    return if bears(after) { :starts_bearing } else { :stops_bearing }
-  }
-
-  if after.health() == :starving and @before?.health() != :starving { return :starts_starving }
-  if @before is none { :goes_hungry } else { :same }
-}
-
-pub fn Change.gain(self) -> Int { (@after?.sap else 0) - (@before?.sap else 0) }
-
-pub fn between(before: Summer, after: Summer) -> List<Change> {
-  twelve
-    .map(variety => Change { variety, before: before.best(variety), after: after.best(variety) })
-    .filter(change => change.before?.sap != change.after?.sap)
 }
 
 // A line of a plan. `tip` is the one that it's about, if there's one, as the job would leave it.
@@ -52,6 +28,34 @@ pub fn Line.place(self) -> Place? { @tip?.place }
 pub fn Line.named_place(self) -> Place? {
   if @verdict is :doomed | :saved { @place() } else { none }
 }
+
+// A variety's best-fed tip without the job and with it, if it has any.
+pub data Change { key variety: Variety, before: Crop?, after: Crop? }
+
+pub fn Change.gain(self) -> Int { (@after?.sap else 0) - (@before?.sap else 0) }
+
+// Those of the twelve whose best-fed tip would gain or lose sap.
+fn between(before: Summer, after: Summer) -> List<Change> {
+  twelve
+    .map(variety => Change { variety, before: before.best(variety), after: after.best(variety) })
+    .filter(change => change.before?.sap != change.after?.sap)
+}
+
+// How far a change goes. A slight one gets no line of its own.
+type Shift = gone | out_of_fruit | into_fruit | into_starving | arrives_hungry | slight
+
+table shift_of(before: Health?, after: Health?) -> Shift {
+  _         | none      => :gone
+  :fruiting | :fruiting => :slight
+  :fruiting | _         => :out_of_fruit
+  _         | :fruiting => :into_fruit
+  :starving | :starving => :slight
+  _         | :starving => :into_starving
+  none      | :hungry   => :arrives_hungry
+  _         | :hungry   => :slight
+}
+
+fn Change.shift(self) -> Shift { shift_of(@before?.health(), @after?.health()) }
 
 // What a job does to the life of one of the twelve's branches, going by what the next winter finds.
 // A branch that's cut off or grafted over is neither doomed nor saved.
@@ -112,68 +116,48 @@ fn has_living_tip(summer: Summer, variety: Variety) -> Bool {
   summer.crops.any(tip => tip.variety == variety and not growth.will_wither(summer, tip.place))
 }
 
-// The lines that are about a variety as a whole.
-fn variety_lines(before: Summer, after: Summer) -> List<Line> {
-  claim every variety in twelve {
-    if dies_out(before, after, variety) {
-      any line in result { line.warns_of(variety) }
-    }
-  }
-
-  claim every line in result {
-    line.is_honest(before, after) and line.verdict is not :doomed | :saved
-  }
-
-  withering = twelve.filter(variety => {
-    has_living_tip(before, variety)
-      and not has_living_tip(after, variety)
-      and after.best(variety) is not none
-  })
-
-  warnings = withering.map(variety => Line { verdict: :only_withering, variety, tip: none })
-  news = between(before, after)
-    .map(change => Line { verdict: change.verdict(), variety: change.variety, tip: change.after })
-    .filter(line => match line.verdict {
-      :same => false
-      :starts_starving => not withering.has(line.variety)
-      else => true
-    })
-
-  prove every variety in twelve {
-    if dies_out(before, after, variety) and after.best(variety) is none {
-      between(before, after).has(Change { variety, before: before.best(variety), after: none })
-        and news.has(Line { verdict: :lost, variety, tip: none })
-    }
-  }
-
-  prove every variety in twelve {
-    if dies_out(before, after, variety) and after.best(variety) is not none {
-      withering.has(variety) and warnings.has(Line { verdict: :only_withering, variety, tip: none })
-    }
-  }
-
-  prove every change in between(before, after) { change.after == after.best(change.variety) }
-  prove every line in news { line.tip == after.best(line.variety) }
-  prove every line in news { (line.verdict == :lost) == (line.tip is none) }
-  prove every line in news { line.verdict is not :doomed | :saved | :only_withering }
-  prove every line in news { twelve.has(line.variety) }
-
-  warnings + news
+fn is_left_withering(before: Summer, after: Summer, variety: Variety) -> Bool {
+  has_living_tip(before, variety)
+    and not has_living_tip(after, variety)
+    and after.best(variety) is not none
 }
 
-// `after` is the summer with the job done, and `before` the one without it.
-pub fn lines(job: Job, before: Summer, after: Summer) -> List<Line> {
+// A tip that `is_dying` isn't said to starve, which would pass a death off as a lean summer.
+fn Change.line(self, is_dying: Bool) -> Line? {
+  verdict: Verdict = match @shift() {
+    :gone => :lost
+    :out_of_fruit => :stops_bearing
+    :into_fruit => :starts_bearing
+    :into_starving if not is_dying => :starts_starving
+    :arrives_hungry => :goes_hungry
+    :into_starving | :slight => return none
+  }
+
+  Line { verdict, variety: @variety, tip: @after }
+}
+
+// All that a plan says about the tips.
+pub data Effects {
+  lines: List<Line>,
+  slight: List<Change>,
+  is_sap_same: Bool,  // None of the twelve would gain or lose sap at its best-fed tip.
+}
+
+// A plan gets a line for each tip that its job would doom or save, for each variety that it would
+// leave with only withering tips, and for each whose best-fed tip it would change more than
+// slightly. `after` is the summer with the job done, and `before` the one without it.
+pub fn effects(job: Job, before: Summer, after: Summer) -> Effects {
   // Every tip that the job would doom or save is named, and no other is called doomed or saved.
   spec is_planned = job.done_to(before.tree) == after.tree
   claim if is_planned {
     every place: Place {
       if fate(job, before, after, place) is some(verdict) {
-        any line in result { line.verdict == verdict and line.place() == place }
+        any line in result.lines { line.verdict == verdict and line.place() == place }
       }
     }
   }
 
-  claim every line in result {
+  claim every line in result.lines {
     if is_planned and line.verdict is :doomed | :saved {
       line.tip is some(tip)
         and fate(job, before, after, tip.place) == line.verdict
@@ -183,7 +167,7 @@ pub fn lines(job: Job, before: Summer, after: Summer) -> List<Line> {
   }
 
   // A death that the job causes is never passed off as a lean summer.
-  claim every line in result {
+  claim every line in result.lines {
     if is_planned and line.verdict == :starts_starving and line.tip is some(tip) {
       fate(job, before, after, tip.place) != :doomed
     }
@@ -192,13 +176,22 @@ pub fn lines(job: Job, before: Summer, after: Summer) -> List<Line> {
   // No job costs one of the twelve its last living tip without saying so.
   claim every variety in twelve {
     if dies_out(before, after, variety) {
-      any line in result { line.warns_of(variety) }
+      any line in result.lines { line.warns_of(variety) }
     }
   }
 
-  claim every line in result { line.is_honest(before, after) }
+  claim every line in result.lines { line.is_honest(before, after) }
 
   fates = after.crops.filter_map(tip => fate_line(job, before, after, tip))
+  withering = twelve.filter(variety => is_left_withering(before, after, variety))
+  warnings = withering.map(variety => Line { verdict: :only_withering, variety, tip: none })
+  changes = between(before, after)
+  news = changes.filter_map(change => {
+    is_doomed = fates.any(line => line.verdict == :doomed and line.place() == change.after?.place)
+    change.line(is_doomed or withering.has(change.variety))
+  })
+
+  // These steps show the prover which of the three lists has each line.
   prove if is_planned {
     every place: Place {
       if fate(job, before, after, place) is some(verdict) {
@@ -209,23 +202,54 @@ pub fn lines(job: Job, before: Summer, after: Summer) -> List<Line> {
     }
   }
 
-  news = variety_lines(before, after).filter(line => {
-    line.verdict != :starts_starving
-      or not fates.any(it => it.verdict == :doomed and it.place() == line.place())
-  })
-
-  prove every line in fates { line.verdict is :doomed | :saved }
-  prove every line in news { line.verdict is not :doomed | :saved }
   prove every variety in twelve {
-    if dies_out(before, after, variety) {
-      any line in news { line.warns_of(variety) }
+    if dies_out(before, after, variety) and after.best(variety) is none {
+      changes.has(Change { variety, before: before.best(variety), after: none })
+        and news.has(Line { verdict: :lost, variety, tip: none })
     }
   }
 
-  prove every line in fates { (fates + news).has(line) }
-  prove every line in news { (fates + news).has(line) }
-  prove every line in fates + news { fates.has(line) or news.has(line) }
-  (fates + news).sorted_by(line => Int(line.verdict))
+  prove every variety in twelve {
+    if dies_out(before, after, variety) and after.best(variety) is not none {
+      withering.has(variety) and warnings.has(Line { verdict: :only_withering, variety, tip: none })
+    }
+  }
+
+  prove every line in fates { line.verdict is :doomed | :saved }
+  prove every line in warnings {
+    line.verdict == :only_withering and line.is_honest(before, after)
+  }
+
+  prove every change in changes {
+    twelve.has(change.variety) and change.after == after.best(change.variety)
+  }
+
+  prove every line in news {
+    twelve.has(line.variety) and line.tip == after.best(line.variety)
+  }
+
+  prove every line in news { (line.verdict == :lost) == (line.tip is none) }
+  prove every line in news { line.verdict is not :doomed | :saved | :only_withering }
+  prove every line in news {
+    if line.verdict == :starts_starving {
+      not withering.has(line.variety)
+        and not fates.any(it => it.verdict == :doomed and it.place() == line.place())
+    }
+  }
+
+  prove every line in news { line.is_honest(before, after) }
+  prove every line in fates { (fates + warnings + news).has(line) }
+  prove every line in warnings { (fates + warnings + news).has(line) }
+  prove every line in news { (fates + warnings + news).has(line) }
+  prove every line in fates + warnings + news {
+    fates.has(line) or warnings.has(line) or news.has(line)
+  }
+
+  Effects {
+    lines: (fates + warnings + news).sorted_by(line => Int(line.verdict)),
+    slight: changes.filter(change => change.shift() == :slight),
+    is_sap_same: changes.is_empty(),
+  }
 }
 
 // The requests that are filled in one of these summers and not in the other.
@@ -238,20 +262,4 @@ pub fn swayed(requests: [Request], before: Summer, after: Summer) -> List<Reques
   }
 
   requests.filter(request => request.is_filled_by(before) != request.is_filled_by(after))
-}
-
-fn verdict_of(before: Size?, after: Size?) -> Verdict {
-  Change {
-    variety: :moonglass,
-    before: before.map(sap => Crop { place: 1, variety: :moonglass, sap }),
-    after: after.map(sap => Crop { place: 1, variety: :moonglass, sap }),
-  }.verdict()
-}
-
-test "a verdict goes by the ten units that a Moonglass takes" {
-  expect verdict_of(3, none) == :lost and verdict_of(10, 9) == :stops_bearing
-  expect verdict_of(9, 10) == :starts_bearing and verdict_of(none, 10) == :starts_bearing
-  expect verdict_of(5, 4) == :starts_starving and verdict_of(none, 4) == :starts_starving
-  expect verdict_of(none, 5) == :goes_hungry
-  expect verdict_of(5, 9) == :same and verdict_of(10, 25) == :same and verdict_of(4, 3) == :same
 }

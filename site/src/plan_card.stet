@@ -1,7 +1,7 @@
 // A job that's planned, with what it would do, and the button that does it.
 import ./apple_view { AppleIcon }
 import ./bench
-import ./changes { Change, Line }
+import ./changes { Change, Effects, Line }
 import ./frame
 import ./jobs { Job }
 import ./join_view { Joinery }
@@ -20,10 +20,7 @@ pub view PlanCard(job: Job) {
       <Joinery place={place} twig={twig} bridge={bridge} is_keeping={job is :splice(_, _, _)}/>
     }
     <p class="purpose">{purpose(job, play.summer.tree)}</p>
-    <Effects
-      lines={changes.lines(job, play.summer, bench.summer)}
-      changes={changes.between(play.summer, bench.summer)}
-    />
+    <EffectList effects={changes.effects(job, play.summer, bench.summer)}/>
     <Swayed requests={changes.swayed(play.asked, play.summer, bench.summer)}/>
     if job is :graft(place, _, _) and bench.summer.crop_at(place)?.apples() == 0 {
       <p class="slight">"To feed it, you could go on to prune or tie down a branch near it."</p>
@@ -52,19 +49,21 @@ fn purpose(job: Job, tree: Tree) -> Text {
   }
 }
 
-view Effects(lines: List<Line>, changes: List<Change>) {
-  slight = changes.filter(change => change.verdict() == :same)
-
-  if changes.is_empty() {
+view EffectList(effects: Effects) {
+  if effects.is_sap_same {
     <p class="slight">"None of the twelve would gain or lose sap at its best-fed tip."</p>
   }
-  if not lines.is_empty() {
+  if not effects.lines.is_empty() {
     <ul class="effects">
-      for line in lines key (line.verdict, line.variety, line.place()) { <Effect line={line}/> }
+      for line in effects.lines key (line.verdict, line.variety, line.place()) {
+        <Effect line={line}/>
+      }
     </ul>
   }
-  if not slight.is_empty() {
-    <p class="slight">"Sap at the best-fed tips: {slight.map(gain_in_words).join(", ")}."</p>
+  if not effects.slight.is_empty() {
+    <p class="slight">
+      "Sap at the best-fed tips: {effects.slight.map(gain_in_words).join(", ")}."
+    </p>
   }
 }
 
