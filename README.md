@@ -108,8 +108,8 @@ These are proved too:
   and their order, are only tested.
 - **The neighbor** has no suggestion only when no job would help by his measure, of all that you
   could do now with no bridge or with one of a third variety. What he suggests is such a job, and
-  helps. It's his first thought if he has one, and otherwise no such job would help more. His
-  measure, and which jobs he thinks of first, are only tested.
+  helps. It's an obvious job if one would help, and otherwise no such job would help more. His
+  measure, and which jobs are obvious, are only tested.
 - **Wood.** A neighbor's twig can be grafted once in a winter, and a cutting any number of times.
   Either serves as a bridge, even once it's grafted. A twig isn't brought before its year or while
   it's on the tree, and otherwise is left out only when the basket is full, with three.

@@ -3,80 +3,22 @@ import ./frame { Place, place_count }
 import ./game { Game }
 import ./harvest { Summer }
 import ./jobs { Job }
-import ./joins
+import ./offers { best_graft, has_odd_bridge, is_offered, ways_to_graft }
 import ./varieties { Variety, twelve }
 
-// Says that a bridge, if there's one, is of a third variety.
-spec fn is_third(stock: Variety?, bridge: Variety?, twig: Variety) -> Bool {
-  bridge is none or (bridge != stock and bridge != twig)
-}
+// The obvious jobs have only the best join for each graft, and keep no fork's branches.
+type Scope = obvious | all
 
-// A bridge of the stock's wood or the twig's would take, but is no bridge at all.
-spec fn has_odd_bridge(game: Game, job: Job) -> Bool {
-  job is :graft(place, twig, bridge) | :splice(place, twig, bridge)
-    and not is_third(game.tree().stock(place), bridge, twig)
-}
-
-// The page offers every job that can be done, but for one with such a bridge.
-spec fn is_offered(game: Game, job: Job) -> Bool {
-  game.try_out(job) is not none and not has_odd_bridge(game, job)
-}
-
-// The ways to graft a twig in a place, best join first. A none is the way without a bridge.
-pub fn ways_to_graft(game: Game, place: Place, twig: Variety) -> List<Variety?> {
-  claim every bridge in result { is_third(game.tree().stock(place), bridge, twig) }
-  claim every bridge: Variety? {
-    if is_offered(game, :graft(place, twig, bridge)) { result.has(bridge) }
-  }
-
-  stock = game.tree().stock(place) else return []
-  var ways: List<Variety?> = [none]
-  pieces = game.bridges()
-  for at, piece in pieces {
-    invariant ways.has(none) and every way in ways { is_third(stock, way, twig) }
-    invariant every seen in pieces[..at] { seen == stock or seen == twig or ways.has(seen) }
-
-    if piece != stock and piece != twig { ways.push(piece) }
-  }
-
-  prove every bridge: Variety? {
-    if is_offered(game, :graft(place, twig, bridge)) { ways.has(bridge) }
-  }
-
-  ways.retain(bridge => Job.graft(place, twig, bridge).done_to(game.tree()) is not none)
-  prove every bridge: Variety? {
-    if is_offered(game, :graft(place, twig, bridge)) { ways.has(bridge) }
-  }
-
-  ways.sort_by(bridge => (bridge is not none, -joins.quality(stock, bridge, twig)))
-  ways
-}
-
-// A graft in this place with the best of those joins, if there's any.
-pub fn best_graft(game: Game, place: Place, twig: Variety) -> Job? {
-  :graft(place, twig, try ways_to_graft(game, place, twig).first())
-}
-
-// These have only the best join for each graft, and keep no fork's branches.
-fn obvious_jobs(game: Game) -> List<Job> {
-  claim every job in result { not has_odd_bridge(game, job) }
-
-  tree = game.tree()
-  twigs = game.twigs()
-  var found = List<Job>()
-  for place in 0..place_count {
-    if not jobs.is_site(tree, place) { continue }
-    found.extend([Job.prune(place), :tie(place), :untie(place)])
-    found.extend(twigs.filter_map(twig => best_graft(game, place, twig)))
-  }
-
-  found
-}
-
-fn grafts_of(game: Game, place: Place, twig: Variety) -> List<Job> {
+fn grafts_to_weigh(game: Game, place: Place, twig: Variety, scope: Scope) -> List<Job> {
   claim every job in result { not has_odd_bridge(game, job) }
   claim every job: Job {
-    if is_offered(game, job) and job.place() == place and job.twig() == twig { result.has(job) }
+    if scope == :all and is_offered(game, job) and job.place() == place and job.twig() == twig {
+      result.has(job)
+    }
+  }
+
+  if scope == :obvious {
+    return if best_graft(game, place, twig) is some(job) { [job] } else { [] }
   }
 
   // A graft that can keep a fork's branches could also take them off.
@@ -107,24 +49,29 @@ fn grafts_of(game: Game, place: Place, twig: Variety) -> List<Job> {
   grafts + splices
 }
 
-fn all_jobs(game: Game) -> List<Job> {
+fn jobs_to_weigh(game: Game, scope: Scope) -> List<Job> {
   claim every job in result { not has_odd_bridge(game, job) }
   claim every job: Job {
-    if is_offered(game, job) { result.has(job) }
+    if scope == :all and is_offered(game, job) { result.has(job) }
   }
 
+  tree = game.tree()
   twigs = game.twigs()
   var found = List<Job>()
   for place in 0..place_count {
     invariant every job in found { not has_odd_bridge(game, job) }
     invariant every job: Job {
-      if is_offered(game, job) and job.place() < place { found.has(job) }
+      if scope == :all and is_offered(game, job) and job.place() < place { found.has(job) }
     }
 
-    grafts = twigs.flat_map(twig => grafts_of(game, place, twig))
+    if not jobs.is_site(tree, place) { continue }
+    grafts = twigs.flat_map(twig => grafts_to_weigh(game, place, twig, scope))
     prove every job: Job {
-      if is_offered(game, job) and job.place() == place and job.twig() is some(twig) {
-        twigs.has(twig) and grafts_of(game, place, twig).has(job) and grafts.has(job)
+      if scope == :all
+          and is_offered(game, job)
+          and job.place() == place
+          and job.twig() is some(twig) {
+        twigs.has(twig) and grafts_to_weigh(game, place, twig, scope).has(job) and grafts.has(job)
       }
     }
 
@@ -181,7 +128,7 @@ fn best_of(game: Game, candidates: [Job]) -> Job? {
 }
 
 // The obvious job that does most, if any would help.
-pub fn first_thought(game: Game) -> Job? { best_of(game, obvious_jobs(game)) }
+pub fn best_obvious_job(game: Game) -> Job? { best_of(game, jobs_to_weigh(game, :obvious)) }
 
 // The neighbor weighs the other bridges, and keeping a fork's branches, only if nothing obvious
 // would help.
@@ -191,7 +138,7 @@ pub fn suggest(game: Game) -> Job? {
     none => every job: Job { not is_offered(game, job) or gain(game, job) <= 0 }
   }
 
-  claim if first_thought(game) is some(obvious) {
+  claim if best_obvious_job(game) is some(obvious) {
     result == obvious
   } else if result is some(best) {
     every job: Job {
@@ -199,6 +146,6 @@ pub fn suggest(game: Game) -> Job? {
     }
   }
 
-  if first_thought(game) is some(job) { return job }
-  best_of(game, all_jobs(game))
+  if best_obvious_job(game) is some(job) { return job }
+  best_of(game, jobs_to_weigh(game, :all))
 }

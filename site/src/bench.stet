@@ -1,6 +1,5 @@
 // What the gardener has in hand in winter. None of this is saved.
 import widgets/toasts
-import ./advice
 import ./changes
 import ./frame { Place }
 import ./jobs { Job }
@@ -114,7 +113,7 @@ pub fn touch(place: Place) {
 
 fn try_twig(twig: Variety, place: Place) {
   game = play.current
-  if advice.best_graft(game, place, twig) is some(job) {
+  if offers.best_graft(game, place, twig) is some(job) {
     plan(job)
   } else {
     toasts.show(words.refusal(game.tree(), place, twig), kind: :warning)

@@ -80,34 +80,34 @@ fn ask_neighbor() {
   }
 }
 
-// What the gardener may have overlooked.
-fn second_thoughts(game: Game) -> List<Text> {
+// What the gardener may have overlooked, which is pointed out before the tree grows.
+fn warnings_before_growing(game: Game) -> List<Text> {
   summer = game.forecast(game.tree())
   doomed = twelve.filter(variety => {
     summer.crops.any(crop => crop.variety == variety and growth.will_wither(summer, crop.place))
   })
 
-  var thoughts = List<Text>()
+  var warnings = List<Text>()
   if game.days_left() > 0 and not game.basket().is_empty() {
-    thoughts.push("You haven't grafted {words.names(game.basket())}.")
+    warnings.push("You haven't grafted {words.names(game.basket())}.")
   }
 
   if not doomed.is_empty() {
-    thoughts.push("A starving tip of {words.names(doomed)} will wither.")
+    warnings.push("A starving tip of {words.names(doomed)} will wither.")
   }
 
-  thoughts
+  warnings
 }
 
 pub action end_winter() {
   skip if running
 
   seen = play.current
-  thoughts = second_thoughts(seen)
-  if not thoughts.is_empty() {
+  warnings = warnings_before_growing(seen)
+  if not warnings.is_empty() {
     is_sure = await dialog.confirm(
       "Let the winter end?",
-      detail: thoughts.join(" "),
+      detail: warnings.join(" "),
       accept: "Grow anyway",
       decline: "Keep working",
     )

@@ -206,10 +206,10 @@ test "while a plain job would help, that's still what he suggests" {
 }
 
 test "his plan has the bridge and the tick that he means, whatever plan it replaces" {
-  // In this second winter, his first thoughts run out with a day left.
+  // In this second winter, the obvious jobs run out with a day left.
   var game = advised_game(1, 1)
   game.begin_winter()
-  while advice.first_thought(game) is some(job) { expect game.work(job) }
+  while advice.best_obvious_job(game) is some(job) { expect game.work(job) }
   tab = open_game(game)
 
   // At A2 that same bridge is chosen already, from a list in another order.

@@ -4,6 +4,7 @@ import ./frame { Place }
 import ./game { Game }
 import ./garden { Garden }
 import ./jobs { Job }
+import ./offers
 import ./tree { Tree }
 import ./varieties { Variety }
 
@@ -51,13 +52,13 @@ pub fn Patchwork.tree(self) -> Tree {
 }
 
 // Plays a game by following advice, and stops in this year's autumn if it hasn't ended by then.
-// Unless it's thorough, it takes only the neighbor's first thoughts.
+// Unless it's thorough, it takes only the neighbor's obvious jobs.
 pub fn advised_game(seed: u32, years: Int, is_thorough: Bool = false) -> Game {
   var game = Game(Garden { seed })
   while not game.is_over() and game.album.size < years {
     game.begin_winter()
     loop {
-      suggestion = if is_thorough { advice.suggest(game) } else { advice.first_thought(game) }
+      suggestion = if is_thorough { advice.suggest(game) } else { advice.best_obvious_job(game) }
       expect game.work(suggestion else break)
     }
 
@@ -92,7 +93,7 @@ pub fn possible_jobs(game: Game) -> List<Job> {
   var found = List<Job>()
   for place in 0..frame.place_count {
     found.extend([Job.prune(place), :tie(place), :untie(place)])
-    found.extend(twigs.filter_map(twig => advice.best_graft(game, place, twig)))
+    found.extend(twigs.filter_map(twig => offers.best_graft(game, place, twig)))
   }
 
   found.filter(job => game.try_out(job) is not none)

@@ -1,16 +1,16 @@
 // The pieces of a planned graft, the choice of a bridge, and at a fork, of keeping its branches.
-import ./advice
 import ./bench
 import ./frame { Place }
 import ./joins
 import ./looks { look_of }
+import ./offers
 import ./play
 import ./varieties { Variety }
 import ./words
 
 pub view Joinery(place: Place, twig: Variety, bridge: Variety?, is_keeping: Bool) {
   stock = play.summer.tree.stock(place) else return
-  ways = advice.ways_to_graft(play.current, place, twig)
+  ways = offers.ways_to_graft(play.current, place, twig)
   pieces = if bridge is some(piece) { [stock, piece, twig].list() } else { [stock, twig].list() }
 
   <ol class="pieces" aria-label="The pieces, from the stock to the twig">

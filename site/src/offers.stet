@@ -1,10 +1,62 @@
-// Where a twig in the hand could go, and how it would fare there.
-import ./advice
+// The grafts that the page offers: the ways to join a twig in a place, and the places that are held
+// out to a twig in the hand.
 import ./frame { Place, place_count }
 import ./game { Game }
 import ./harvest { Crop, Summer }
-import ./jobs
+import ./jobs { Job }
+import ./joins
 import ./varieties { Variety }
+
+// Says that a bridge, if there's one, is of a third variety.
+spec fn is_third(stock: Variety?, bridge: Variety?, twig: Variety) -> Bool {
+  bridge is none or (bridge != stock and bridge != twig)
+}
+
+// A bridge of the stock's wood or the twig's would take, but is no bridge at all.
+pub spec fn has_odd_bridge(game: Game, job: Job) -> Bool {
+  job is :graft(place, twig, bridge) | :splice(place, twig, bridge)
+    and not is_third(game.tree().stock(place), bridge, twig)
+}
+
+// The page offers every job that can be done, but for one with such a bridge.
+pub spec fn is_offered(game: Game, job: Job) -> Bool {
+  game.try_out(job) is not none and not has_odd_bridge(game, job)
+}
+
+// The ways to graft a twig in a place, best join first. A none is the way without a bridge.
+pub fn ways_to_graft(game: Game, place: Place, twig: Variety) -> List<Variety?> {
+  claim every bridge in result { is_third(game.tree().stock(place), bridge, twig) }
+  claim every bridge: Variety? {
+    if is_offered(game, :graft(place, twig, bridge)) { result.has(bridge) }
+  }
+
+  stock = game.tree().stock(place) else return []
+  var ways: List<Variety?> = [none]
+  pieces = game.bridges()
+  for at, piece in pieces {
+    invariant ways.has(none) and every way in ways { is_third(stock, way, twig) }
+    invariant every seen in pieces[..at] { seen == stock or seen == twig or ways.has(seen) }
+
+    if piece != stock and piece != twig { ways.push(piece) }
+  }
+
+  prove every bridge: Variety? {
+    if is_offered(game, :graft(place, twig, bridge)) { ways.has(bridge) }
+  }
+
+  ways.retain(bridge => Job.graft(place, twig, bridge).done_to(game.tree()) is not none)
+  prove every bridge: Variety? {
+    if is_offered(game, :graft(place, twig, bridge)) { ways.has(bridge) }
+  }
+
+  ways.sort_by(bridge => (bridge is not none, -joins.quality(stock, bridge, twig)))
+  ways
+}
+
+// A graft in this place with the best of those joins, if there's any.
+pub fn best_graft(game: Game, place: Place, twig: Variety) -> Job? {
+  :graft(place, twig, try ways_to_graft(game, place, twig).first())
+}
 
 // `crop` is none where the twig wouldn't take, even with a bridge.
 pub data Offer { key place: Place, crop: Crop? }
@@ -18,7 +70,7 @@ fn is_spare(summer: Summer, place: Place) -> Bool {
 }
 
 fn crop_if_grafted(game: Game, place: Place, twig: Variety) -> Crop? {
-  job = try advice.best_graft(game, place, twig)
+  job = try best_graft(game, place, twig)
   game.forecast(try game.try_out(job)).crop_at(place)
 }
 

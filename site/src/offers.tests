@@ -1,6 +1,33 @@
 import ./garden { Garden }
 import ./helpers { advised_game }
 
+test "only bridges that work are offered, and none comes first where none is needed" {
+  var game = advised_game(1, 1)
+  game.begin_winter()
+  expect game.tree().stock(1) == :plain
+  expect ways_to_graft(game, 1, :moonglass).map(way => way?.family).all(it => it == :russet)
+  expect not ways_to_graft(game, 1, :moonglass).is_empty()
+  expect ways_to_graft(game, 1, :satchel)[0] is none
+  expect ways_to_graft(Game(Garden { seed: 1 }), frame.trunk, :satchel) == []
+}
+
+test "a graft that would change nothing isn't offered" {
+  var game = Game(Garden { seed: 1 })
+  expect ways_to_graft(game, 5, :ladybird) == [none, :lamplighter]
+  expect game.work(:graft(5, :ladybird, none))
+  expect ways_to_graft(game, 5, :ladybird) == [:lamplighter]
+}
+
+test "of the bridges that work, the one with the best joins comes first" {
+  var game = advised_game(2, 5)
+  game.begin_winter()
+  expect game.tree().stock(1) == :plain
+
+  // A codlin keeps 90% of 90%, and a pippin or a russet only 80% of 80%.
+  ways = ways_to_graft(game, 1, :thunderhead)
+  expect ways.size == 8 and ways[..2] == [none, :bellringer]
+}
+
 test "a variety's last tip isn't held out, and nor is a tip of the twig's own wood" {
   var game = Game(Garden { seed: 1 })
   expect game.work(:graft(5, :ladybird, none))
@@ -21,7 +48,7 @@ test "a twig gets in autumn what it was offered, and costs no variety its last t
     offers = for_twig(game, twig)
     expect not offers.is_empty()
     for offer in offers {
-      job = advice.best_graft(game, offer.place, twig)
+      job = best_graft(game, offer.place, twig)
       expect (job is none) == (offer.crop is none)
       var played = copy game
       expect played.work(job else continue)
