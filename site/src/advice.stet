@@ -37,11 +37,11 @@ fn grafts_to_weigh(game: Game, place: Place, twig: Variety, scope: Scope) -> Lis
 
   prove every job: Job {
     if is_offered(game, job)
-        and job is :graft(at, wood, bridge) | :splice(at, wood, bridge)
-        and at == place
-        and wood == twig {
-      is_offered(game, :graft(place, twig, bridge))
-        and ways.has(bridge)
+        and job.as_graft() is some(graft)
+        and graft.place == place
+        and graft.twig == twig {
+      is_offered(game, :graft(place, twig, graft.bridge))
+        and ways.has(graft.bridge)
         and (grafts.has(job) or splices.has(job))
     }
   }

@@ -2,7 +2,7 @@
 import widgets/toasts
 import ./changes
 import ./frame { Place }
-import ./jobs { Job }
+import ./jobs { Graft, Job }
 import ./offers
 import ./play
 import ./varieties { Variety }
@@ -88,10 +88,9 @@ fn open_card(hand: Hand) {
 pub fn plan(job: Job) { open_card(:planning(job)) }
 
 // Alters the plan that's open. A graft that can't keep its branches is planned without them.
-pub fn alter_graft(place: Place, twig: Variety, bridge: Variety?, is_keeping: Bool) {
-  splice = Job.splice(place, twig, bridge)
-  can_keep = play.current.try_out(splice) is not none
-  @wanted = :planning(if is_keeping and can_keep { splice } else { :graft(place, twig, bridge) })
+pub fn alter_graft(graft: Graft) {
+  keeps_branches = graft.keeps_branches and offers.can_keep_branches(play.current, graft)
+  @wanted = :planning(Graft { ..graft, keeps_branches }.job())
 }
 
 pub fn pick_up(twig: Variety) { open_card(:holding(twig)) }

@@ -138,9 +138,9 @@ pub fn Game.try_out(self, job: Job) -> Tree? {
   claim result == if @allows(job) { job.done_to(@tree()) } else { none }
 
   if @days_left() == 0 { return none }
-  if job is :graft(_, twig, bridge) | :splice(_, twig, bridge) {
-    if not @twigs().has(twig) { return none }
-    if bridge is some(piece) and not @bridges().has(piece) { return none }
+  if job.as_graft() is some(graft) {
+    if not @twigs().has(graft.twig) { return none }
+    if graft.bridge is some(piece) and not @bridges().has(piece) { return none }
   }
 
   job.done_to(@tree())

@@ -4,7 +4,8 @@ import ./joins
 import ./tree { Branch, Tree }
 import ./varieties { Variety }
 
-// A splice is a graft at a fork that keeps what grows on it.
+// A splice is a graft at a fork that keeps what grows on it. Saved games hold these cases as they
+// stand. The game and the page take either kind of graft as a `Graft`.
 pub type Job =
   | graft(place: Place, twig: Variety, bridge: Variety?)
   | splice(place: Place, twig: Variety, bridge: Variety?)
@@ -19,10 +20,26 @@ pub fn Job.place(self) -> Place {
   }
 }
 
-// The twig that a job uses up, if it's a graft of either kind.
-pub fn Job.twig(self) -> Variety? {
-  if self is :graft(_, twig, _) | :splice(_, twig, _) { twig } else { none }
+// A graft of either kind.
+pub data Graft { place: Place, twig: Variety, bridge: Variety?, keeps_branches: Bool }
+
+pub fn Graft.job(self) -> Job {
+  if @keeps_branches { :splice(@place, @twig, @bridge) } else { :graft(@place, @twig, @bridge) }
 }
+
+pub fn Job.as_graft(self) -> Graft? {
+  claim (result is none) == (self is :prune(_) | :tie(_) | :untie(_))
+  claim if result is some(graft) { graft.job() == self }
+
+  match self {
+    :graft(place, twig, bridge) => Graft { place, twig, bridge, keeps_branches: false }
+    :splice(place, twig, bridge) => Graft { place, twig, bridge, keeps_branches: true }
+    :prune(_) | :tie(_) | :untie(_) => none
+  }
+}
+
+// The twig that a job uses up, if it's a graft.
+pub fn Job.twig(self) -> Variety? { @as_graft()?.twig }
 
 // A bud is an empty place at a fork, beside a branch that's still there.
 pub fn is_bud(tree: Tree, place: Place) -> Bool {

@@ -73,6 +73,16 @@ test "a splice may change just the fork's bridge, but has to change something" {
   expect Job.splice(1, :satchel, none).done_to(bridged)?.branches[1] == Branch { wood: :satchel }
 }
 
+test "either kind of graft is one Graft" {
+  for (keeps_branches, job) in [
+    (false, Job.graft(1, :moonglass, :satchel)),
+    (true, Job.splice(1, :moonglass, :satchel)),
+  ] {
+    graft = Graft { place: 1, twig: :moonglass, bridge: :satchel, keeps_branches }
+    expect job.as_graft() == graft and graft.job() == job
+  }
+}
+
 // A slow model: the fork is grafted over, and then each branch is grafted back where it was.
 fn regrafted(tree: Tree, fork: Place, twig: Variety, bridge: Variety?) -> Tree? {
   var rebuilt = tree

@@ -1,6 +1,6 @@
 // The pieces of a planned graft, the choice of a bridge, and at a fork, of keeping its branches.
 import ./bench
-import ./frame { Place }
+import ./jobs { Graft }
 import ./joins
 import ./looks { look_of }
 import ./offers
@@ -8,7 +8,8 @@ import ./play
 import ./varieties { Variety }
 import ./words
 
-pub view Joinery(place: Place, twig: Variety, bridge: Variety?, is_keeping: Bool) {
+pub view Joinery(graft: Graft) {
+  Graft { place, twig, bridge, keeps_branches } = graft
   stock = play.summer.tree.stock(place) else return
   ways = offers.ways_to_graft(play.current, place, twig)
   pieces = if bridge is some(piece) { [stock, piece, twig].list() } else { [stock, twig].list() }
@@ -27,7 +28,7 @@ pub view Joinery(place: Place, twig: Variety, bridge: Variety?, is_keeping: Bool
     "Bridge"
     <select
       value={bridge?.name else "none"}
-      on.change={bench.alter_graft(place, twig, Variety.from_name(value), is_keeping)}
+      on.change={bench.alter_graft(Graft { ..graft, bridge: Variety.from_name(value) })}
     >
       for i, way in ways key i {
         <option value={way?.name else "none"}>
@@ -37,14 +38,14 @@ pub view Joinery(place: Place, twig: Variety, bridge: Variety?, is_keeping: Bool
     </select>
   </label>
   if play.summer.tree.is_fork(place) {
-    can_keep = play.current.try_out(:splice(place, twig, bridge)) is not none
+    can_keep = offers.can_keep_branches(play.current, graft)
     <label>
       <input
         type="checkbox"
-        checked={is_keeping}
+        checked={keeps_branches}
         disabled={not can_keep}
         aria-describedby={if can_keep { none } else { "about-keeping" }}
-        on.change={bench.alter_graft(place, twig, bridge, checked)}
+        on.change={bench.alter_graft(Graft { ..graft, keeps_branches: checked })}
       />
       "Keep what grows on it"
     </label>

@@ -3,7 +3,7 @@
 import ./frame { Place, place_count }
 import ./game { Game }
 import ./harvest { Crop, Summer }
-import ./jobs { Job }
+import ./jobs { Graft, Job }
 import ./joins
 import ./varieties { Variety }
 
@@ -14,8 +14,8 @@ spec fn is_third(stock: Variety?, bridge: Variety?, twig: Variety) -> Bool {
 
 // A bridge of the stock's wood or the twig's would take, but is no bridge at all.
 pub spec fn has_odd_bridge(game: Game, job: Job) -> Bool {
-  job is :graft(place, twig, bridge) | :splice(place, twig, bridge)
-    and not is_third(game.tree().stock(place), bridge, twig)
+  job.as_graft() is some(graft)
+    and not is_third(game.tree().stock(graft.place), graft.bridge, graft.twig)
 }
 
 // The page offers every job that can be done, but for one with such a bridge.
@@ -56,6 +56,11 @@ pub fn ways_to_graft(game: Game, place: Place, twig: Variety) -> List<Variety?> 
 // A graft in this place with the best of those joins, if there's any.
 pub fn best_graft(game: Game, place: Place, twig: Variety) -> Job? {
   :graft(place, twig, try ways_to_graft(game, place, twig).first())
+}
+
+// Whether this graft could be made with the branches above it left on.
+pub fn can_keep_branches(game: Game, graft: Graft) -> Bool {
+  game.try_out(Graft { ..graft, keeps_branches: true }.job()) is not none
 }
 
 // `crop` is none where the twig wouldn't take, even with a bridge.

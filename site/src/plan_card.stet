@@ -12,13 +12,8 @@ import ./tree { Tree }
 import ./words
 
 pub view PlanCard(job: Job) {
-  // A tick leaves the heading alone, since a second line would push the box from under the pointer.
-  titled = if job is :splice(place, twig, bridge) { Job.graft(place, twig, bridge) } else { job }
-
-  <NoteCard title={words.job(titled)}>
-    if job is :graft(place, twig, bridge) | :splice(place, twig, bridge) {
-      <Joinery place={place} twig={twig} bridge={bridge} is_keeping={job is :splice(_, _, _)}/>
-    }
+  <NoteCard title={words.heading(job)}>
+    if job.as_graft() is some(graft) { <Joinery graft={graft}/> }
     <p class="purpose">{purpose(job, play.summer.tree)}</p>
     <EffectList effects={changes.effects(job, play.summer, bench.summer)}/>
     <Swayed requests={changes.swayed(play.asked, play.summer, bench.summer)}/>

@@ -1,5 +1,7 @@
 // What could have happened in a game, stated apart from the code that plays one. Game's claims are
 // made of these, so they're proved of every move, and tested whenever a saved game is read.
+// It takes a job apart for itself, and not by `Job.as_graft`, so that one slip can't change both it
+// and the game. `stet check` stops any edit here that it can't prove keeps old games readable.
 import ./favors { Purchase, compost_sap }
 import ./frame { Place, place_count }
 import ./game { Autumn, Day, days_per_winter }

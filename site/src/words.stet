@@ -48,14 +48,24 @@ pub fn offer(summer: Summer, offer: Offer) -> Text {
   "{graft}. Now {forecast(summer, offer.place)}"
 }
 
-pub fn job(job: Job) -> Text {
+// A plan's heading is the same with the tick as without, since a second line would push the box
+// from under the pointer.
+pub fn heading(job: Job) -> Text {
   place = frame.name(job.place())
   match job {
-    :graft(_, twig, _) => "Graft {twig.label} at {place}"
-    :splice(_, twig, _) => "Graft {twig.label} at {place}, keeping its branches"
+    :graft(_, twig, _) | :splice(_, twig, _) => "Graft {twig.label} at {place}"
     :prune(_) => "Prune {place}"
     :tie(_) => "Tie down {place}"
     :untie(_) => "Untie {place}"
+  }
+}
+
+// A job that has been done, as the diary lists it.
+pub fn job(job: Job) -> Text {
+  if job.as_graft()?.keeps_branches == true {
+    "{heading(job)}, keeping its branches"
+  } else {
+    heading(job)
   }
 }
 
