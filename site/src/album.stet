@@ -72,7 +72,7 @@ view Pages() {
           <Picture
             summer={page.summer()}
             season={:autumn}
-            has_tags={false}
+            has_labels={false}
             aria-hidden="true"
           ></Picture>
           "Year {i + 1}"

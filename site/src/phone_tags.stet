@@ -1,9 +1,11 @@
 // The name tags on a phone, where the picture is so small that they're drawn nearly twice as large.
+import ./areas { Area }
+import ./clearance
 import ./curves { Point }
 import ./harvest { Summer }
 import ./limbs { Limb }
 import ./spots
-import ./tags { Area, Tag, square }
+import ./tags { Tag }
 import ./varieties { Variety }
 
 pub const scale = 1.85
@@ -30,15 +32,16 @@ pub fn tags_for(
   is_winter: Bool,
   signs: [Area] = [],
 ) -> List<Tag> {
+  // Markers are drawn only in winter. In the other seasons, tags keep off just the tips.
   var fixed = if is_winter {
-    spots.markers(branches, summer)
+    clearance.of_markers(branches, summer)
   } else {
-    branches.filter(limb => limb.is_tip).flat_map(limb => tags.kept_clear(limb, summer))
+    branches.filter(limb => limb.is_tip).flat_map(limb => clearance.of_limb(limb, summer))
   }
 
   fixed.extend(signs + [zoom_buttons])
   ends = branches.filter(limb => limb.is_tip).map(limb => limb.curve.end)
-  named = branches.filter(limb => limb.is_tip and limb.wood != :plain)
+  named = branches.filter(tags.is_tagged)
 
   var found = List<Tag>()
   for is_whole in [false, false, true, true] {
@@ -50,11 +53,21 @@ pub fn tags_for(
       taken.extend(fixed)
       (knot, text) = (limb.curve.end, name_of(limb.wood, is_whole))
       spot = spots.best(knot, tags.outward(knot), size_of(text), taken, ends)
-      if is_whole and (spot.fault > 0 or spots.distance(knot, spot.area) > longest_string) {
+      if is_whole and (spot.fault > 0 or areas.distance(knot, spot.area) > longest_string) {
         continue
       }
 
-      tag = Tag { place: limb.place, variety: limb.wood, text, knot, area: spot.area }
+      tag = Tag {
+        place: limb.place,
+        variety: limb.wood,
+        text,
+        knot,
+        string_end: areas.eyelet(knot, spot.area),
+        string_width: 4.0,
+        area: spot.area,
+        scale,
+      }
+
       if i < found.size { found[i] = tag } else { found.push(tag) }
     }
   }

@@ -1,5 +1,6 @@
 import json
 import test_tabs { css }
+import ./areas { crowding, square }
 import ./harvest
 import ./helpers { advised_game, careless_game, fullest_tree }
 import ./page_helpers { first_winter, open_game, open_phone }
@@ -17,8 +18,8 @@ fn expect_legible(summer: Summer, is_winter: Bool) {
   for i, tag in found {
     expect summer.tree.wood(tag.place) == tag.variety
     expect tag.text.starts_with(tag.variety.label.first_bytes(4))
-    expect tags.crowding(tag.area, numbers + [zoom_buttons]) == 0
-    expect tags.crowding(tag.area, found[..i].map(earlier => earlier.area)) == 0
+    expect crowding(tag.area, numbers + [zoom_buttons]) == 0
+    expect crowding(tag.area, found[..i].map(earlier => earlier.area)) == 0
   }
 }
 

@@ -3,11 +3,10 @@ import ./backyard { Backyard }
 import ./curves { Point }
 import ./foliage { Blossom, Canopy, Fruit }
 import ./harvest { Summer }
+import ./labels { Labels, lay_out }
 import ./limbs { Limb }
 import ./looks { Season, look_of }
-import ./phone_tags
-import ./signs { SignPost }
-import ./spots
+import ./signs { BranchSign }
 import ./tags { Tag }
 import ./wood_view { Wood }
 
@@ -27,21 +26,16 @@ pub view Picture(
   season: Season,
   children: view(),
   under_tags: view(),
-  has_tags: Bool = true,
+  has_labels: Bool = true,
   is_small: Bool = false,
   named: List<Limb> = [],
   ...svg,
 ) {
   live branches = limbs.limbs_of(summer.tree)
-  live scale = if is_small { phone_tags.scale } else { 1.0 }
-  live posts = signs.signs_for(named, spots.markers(@branches, summer), @scale)
-  live under_posts = @posts.flat_map(sign => spots.footprint(sign.knot, sign.area))
-  live name_tags = if not has_tags {
-    []
-  } else if is_small {
-    phone_tags.tags_for(@branches, summer, season == :winter, signs: @under_posts)
+  live labels = if has_labels {
+    lay_out(@branches, summer, named, season == :winter, is_small)
   } else {
-    tags.tags_for(@branches, summer, signs: @under_posts)
+    Labels {}
   }
 
   <svg
@@ -57,22 +51,22 @@ pub view Picture(
     <Wood limbs={@branches}/>
     under_tags()
     if season == :spring { <Blossom limbs={@branches}/> }
-    for tag in @name_tags {
-      end = if is_small { spots.eyelet(tag.knot, tag.area) } else { tag.area.center }
+    for tag in @labels.tags {
       <path
-        d="M{tag.knot.svg()}L{end.svg()}"
+        d="M{tag.knot.svg()}L{tag.string_end.svg()}"
         stroke="#5d4a2f"
-        stroke-width={if is_small { 4.0 } else { 1.3 }}
+        stroke-width={tag.string_width}
       />
     }
     if season == :autumn { <Fruit limbs={@branches} summer={summer}/> }
-    for sign in @posts { <SignPost sign={sign} scale={@scale}/> }
-    for tag in @name_tags { <NameTag tag={tag} scale={@scale}/> }
+    for sign in @labels.signs { <BranchSign sign={sign}/> }
+    for tag in @labels.tags { <NameTag tag={tag}/> }
     children()
   </svg>
 }
 
-view NameTag(tag: Tag, scale: F64) {
+view NameTag(tag: Tag) {
+  scale = tag.scale
   (width, height) = (tag.area.width / scale, tag.area.height / scale)
   (left, top) = (-width / 2.0, -height / 2.0)
 

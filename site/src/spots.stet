@@ -1,35 +1,15 @@
-// Finds a spot for a label right beside a branch's marker, where there's little room to spare.
+// The careful search, for signs and a phone's tags. Those are large or must point at one marker
+// among many, so it weighs each string's path and each nearby marker as well as what the label
+// would cover.
+import ./areas { Area, crowding, distance, eyelet, page, square }
+import ./clearance
 import ./curves { Point }
-import ./frame { place_count }
-import ./growth
-import ./harvest { Summer }
-import ./jobs
-import ./limbs { Limb }
-import ./tags { Area, crowding, page, square }
 
 // No marker is farther than this from its middle to its edge.
-const reach = 25.0
-
-// The winter's markers with their crosses, and those that a twig in the hand would add.
-pub fn markers(branches: [Limb], summer: Summer) -> List<Area> {
-  buds =
-    List.filled_by(place_count, place => place).filter(place => jobs.is_bud(summer.tree, place))
-  branches.map(limb => {
-    square(limb.curve.end, if growth.will_wither(summer, limb.place) { 64.0 } else { 2.0 * reach })
-  }) + buds.map(place => square(limbs.end_point(place), 2.0 * reach))
-}
+const reach = clearance.largest_marker / 2.0
 
 // `fault` is 0 if nothing is in the way of the label or its string.
 pub data Spot { area: Area, fault: Int }
-
-// The point of the label that's nearest to `knot`, where its string is tied.
-pub fn eyelet(knot: Point, area: Area) -> Point {
-  (across, down) = (area.width / 2.0, area.height / 2.0)
-  offset = knot.minus(area.center)
-  area.center.plus(Point(offset.x.clamp(-across, across), offset.y.clamp(-down, down)))
-}
-
-pub fn distance(point: Point, area: Area) -> F64 { eyelet(point, area).minus(point).length() }
 
 // Small squares along a string, from the edge of its own marker to its label.
 fn beads(knot: Point, area: Area) -> List<Area> {
@@ -40,9 +20,7 @@ fn beads(knot: Point, area: Area) -> List<Area> {
 }
 
 // What other labels have to keep off.
-pub fn footprint(knot: Point, area: Area) -> List<Area> {
-  beads(knot, area) + [Area { ..area, width: area.width + 6.0, height: area.height + 6.0 }]
-}
+pub fn footprint(knot: Point, area: Area) -> List<Area> { beads(knot, area) + [area.with_margin()] }
 
 // A ring of places round a marker, starting on the side that's `facing`. All are on the page.
 fn ring(knot: Point, facing: Point, size: Point, radius: F64) -> List<Area> {
