@@ -1,5 +1,5 @@
 import ./garden { Garden }
-import ./helpers { advised_game }
+import ./helpers { advised_game, first_winter }
 
 test "following advice tastes nearly all twelve, and most often wins" {
   games = List.filled_by(12, seed => advised_game(u32(seed), 12, is_thorough: true))
@@ -24,7 +24,7 @@ test "just putting each twig on the first plain tip never wins" {
 }
 
 test "there's no advice once the days are used up" {
-  var game = Game(Garden { seed: 1 })
+  var game = first_winter()
   for place in [4, 5, 6, 7] { expect game.work(:prune(place)) }
   expect suggest(game) is none
 }

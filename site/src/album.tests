@@ -1,6 +1,6 @@
 import test_tabs { css, wait }
-import ./helpers
-import ./page_helpers { end_winter, first_winter, graft, grow, open_game }
+import ./helpers { advised_game, first_winter }
+import ./page_helpers { end_winter, graft, grow, open_game }
 
 with test_tabs
 
@@ -41,7 +41,7 @@ test "a drawing is saved as an SVG file that stands alone" {
 }
 
 test "a page counts its own year's apples, and only its own first tastes" {
-  tab = open_game(helpers.advised_game(2, 6))
+  tab = open_game(advised_game(2, 6))
   tab.click("Album")
   expect tab.is_visible("13 apples, with all twelve among them.")
   expect tab.texts(css(".crate .first .name")) == ["Inkwell"]

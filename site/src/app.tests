@@ -1,9 +1,8 @@
 import random
 import test_tabs { BrowserTab, css, open_tab, wait }
-import ./frame
-import ./helpers
+import ./helpers { advised_game, first_winter, third_winter, winter_after_advice }
 import ./page_helpers {
-  ask_button, end_winter, first_winter, grow, is_in_sight, marker, open_game, open_phone,
+  ask_button, end_winter, grow, is_in_sight, marker, markers_shown, open_game, open_phone,
   outline_of_focus,
 }
 
@@ -23,7 +22,7 @@ test "the tree blossoms, and then bears" {
 }
 
 test "every page fits a phone, where a finger can graft" {
-  tab = open_phone(helpers.advised_game(2, 4), 360)
+  tab = open_phone(advised_game(2, 4), 360)
   for part in ["Album", "Almanac", "Backyard", "On to winter"] {
     tab.tap(part)
     expect not tab.overflows_horizontally(css("html"))
@@ -48,9 +47,7 @@ test "a branch can still be chosen when the picture is zoomed in" {
 test "random clicking never breaks the page" {
   set_time_limit(120s)
 
-  var game = helpers.advised_game(2, each(0, 4))
-  game.begin_winter()
-  open_game(game).run_random_steps(120)
+  open_game(winter_after_advice(2, each(0, 4))).run_random_steps(120)
 }
 
 type Key = enter | space
@@ -67,7 +64,7 @@ fn Stroke.press_in(self, tab: BrowserTab, target: Str) {
 // The branches are drawn apart from the buttons, which they'd otherwise crowd out.
 fn controls(tab: BrowserTab, with_branches: Bool) -> List<Text> {
   if tab.count(css("dialog[open]")) > 0 { return ["Grow anyway", "Keep working"] }
-  branches = List.filled_by(frame.place_count, marker).filter(branch => tab.count(branch) == 1)
+  branches = markers_shown(tab)
   if with_branches and not branches.is_empty() { return branches }
   buttons = ".notebook button:enabled"
   tab.texts(css(buttons)).map(text => css(buttons, text: text))
@@ -100,7 +97,7 @@ fn expect_fit(tab: BrowserTab) {
 test "on every screen and at every width, nothing is wider than its box" {
   set_time_limit(120s)
 
-  tab = open_phone(helpers.advised_game(0, 5), each(320, 360, 390, 768, 1024))
+  tab = open_phone(advised_game(0, 5), each(320, 360, 390, 768, 1024))
   expect_fit(tab)
   for control in [
     "Album", "Almanac", "Backyard", "On to winter", marker(4), "Close",
@@ -118,9 +115,7 @@ test "every plan and every harvest opens at its heading, whatever the window" {
   set_time_limit(120s)
 
   (width, height) = each((320, 568), (390, 740), (740, 360), (768, 1024), (1280, 600))
-  var game = helpers.advised_game(0, 4)
-  game.begin_winter()
-  tab = open_phone(game, width, height: height)
+  tab = open_phone(winter_after_advice(0, 4), width, height: height)
   for steps in [
     [ask_button()].list(),
     [marker(1), "Prune"],
@@ -140,7 +135,7 @@ test "every plan and every harvest opens at its heading, whatever the window" {
 }
 
 test "a keyboard can reach every tooltip" {
-  tab = open_game(helpers.advised_game(0, 5))
+  tab = open_game(advised_game(0, 5))
   for control in ["Album", "Almanac", "Backyard", "On to winter", marker(4), "Prune"] {
     tab.click(control)
     expect tab.count(css("[data-tip]:not(button, [tabindex='0'])")) == 0
@@ -152,7 +147,7 @@ test "a keyboard can reach every tooltip" {
 test "the page's style sheet takes the ring from nothing that Tab reaches" {
   set_time_limit(120s)
 
-  tab = open_game(helpers.advised_game(1, 1))
+  tab = open_game(advised_game(1, 1))
   for control in ["Album", "Almanac", "Backyard", "On to winter", ask_button()] {
     tab.click(control)
     for _ in 0..tab.count(css("button, select, [tabindex]")) {
@@ -165,7 +160,7 @@ test "the page's style sheet takes the ring from nothing that Tab reaches" {
 test "with requests, purchases and a reason for each refusal, nothing is wider than its box" {
   set_time_limit(120s)
 
-  tab = open_phone(helpers.third_winter(), each(320, 390, 1024))
+  tab = open_phone(third_winter(), each(320, 390, 1024))
   for control in [
     "Buy a helping hand", "Buy compost", ask_button(), "Do it (1 day)", marker(16), "Prune",
   ] {

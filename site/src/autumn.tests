@@ -1,9 +1,8 @@
 import test_tabs { css, wait }
 import ./advice
-import ./helpers
+import ./helpers { advised_game, first_winter, winter_after_advice }
 import ./page_helpers {
-  end_winter, first_winter, graft, grow, is_in_sight, marker, open_game, open_phone,
-  outline_of_focus,
+  end_winter, graft, grow, is_in_sight, marker, open_game, open_phone, outline_of_focus,
 }
 
 with test_tabs
@@ -87,13 +86,12 @@ test "a reload in spring neither loses the harvest nor repeats it" {
 }
 
 test "a phone shows the whole width of the harvest" {
-  tab = open_phone(helpers.advised_game(0, 5), 390)
+  tab = open_phone(advised_game(0, 5), 390)
   expect not tab.overflows_horizontally(css(".leaf"))
 }
 
 test "a phone opens the harvest at its first taste" {
-  var game = helpers.advised_game(0, 4)
-  game.begin_winter()
+  var game = winter_after_advice(0, 4)
   while advice.suggest(game) is some(job) { expect game.work(job) }
   tab = open_phone(game, 360)
   grow(tab)
@@ -101,7 +99,7 @@ test "a phone opens the harvest at its first taste" {
 }
 
 test "the harvest shows a ring when it has the keyboard's focus" {
-  tab = open_game(helpers.advised_game(1, 2))
+  tab = open_game(advised_game(1, 2))
   tab.press_in("On to winter", "shift+tab")
   expect tab.is_focused(css(".leaf")) and outline_of_focus(tab) == "2px solid var(--ink)"
 }

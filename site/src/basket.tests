@@ -1,22 +1,10 @@
 import test_tabs { css }
-import ./game { Game }
-import ./helpers
+import ./helpers { first_winter, play_year, well_fed_winter, winter_after_advice }
 import ./looks
-import ./page_helpers { first_winter, graft, is_in_sight, marker, open_game, open_phone }
 import ./jobs
+import ./page_helpers { graft, is_in_sight, marker, open_game, open_phone }
 
 with test_tabs
-
-// The first winter brings Lamplighter, Satchel and Ladybird, and the second Thunderhead and
-// Moonglass.
-fn second_winter() -> Game {
-  var game = first_winter()
-  expect game.work(:graft(5, :ladybird, none)) and game.work(:graft(16, :satchel, none))
-  expect game.work(:graft(15, :lamplighter, none))
-  game.ripen()
-  game.begin_winter()
-  game
-}
 
 test "a twig gets the sap that its marker offered" {
   tab = open_game(first_winter())
@@ -59,7 +47,7 @@ test "a plan warns that a vigorous twig would rob a delicate one" {
 }
 
 test "a glass goes onto plain wood by way of a russet, which is drawn between them" {
-  tab = open_game(second_winter())
+  tab = open_game(well_fed_winter())
   tab.click("Pick up Moonglass")
   tab.click(marker(18))
   expect tab.texts(css(".pieces li"))
@@ -83,7 +71,7 @@ test "a bridge can be chosen where none is needed" {
 }
 
 test "a twig on the trunk is refused with the reason, and stays in the hand" {
-  tab = open_game(second_winter())
+  tab = open_game(well_fed_winter())
   tab.click("Pick up Moonglass")
   tab.click(marker(0))
   expect tab.is_visible("The trunk stays as it is. Choose a branch.")
@@ -91,7 +79,7 @@ test "a twig on the trunk is refused with the reason, and stays in the hand" {
 }
 
 test "a cutting can be set on the bud that a pruning leaves" {
-  var game = second_winter()
+  var game = well_fed_winter()
   expect game.work(:prune(19))
   tab = open_game(game)
   expect tab.count(marker(19)) == 0
@@ -104,9 +92,7 @@ test "a cutting can be set on the bud that a pruning leaves" {
 
 test "a twig that needs a bridge which the gardener lacks is refused, and the bridge is named" {
   var game = first_winter()
-  expect game.work(:graft(2, :lamplighter, none)) and game.work(:graft(5, :satchel, none))
-  game.ripen()
-  game.begin_winter()
+  play_year(edit game, [:graft(2, :lamplighter, none), :graft(5, :satchel, none)])
   tab = open_game(game)
   tab.click("Pick up Moonglass")
   expect tab.texts(marker(6)) == ["×"]
@@ -118,7 +104,7 @@ test "a twig that needs a bridge which the gardener lacks is refused, and the br
 }
 
 test "a second, hungrier tip of a variety is no news" {
-  tab = open_game(second_winter())
+  tab = open_game(well_fed_winter())
   tab.click("Take a cutting of Lamplighter")
   tab.click(marker(19))
   expect tab.is_visible("None of the twelve would gain or lose sap at its best-fed tip.")
@@ -127,7 +113,7 @@ test "a second, hungrier tip of a variety is no news" {
 test "a twig's card gives its numbers, the woods that it knits with, and any need of a bridge" {
   needs_bridge =
     "It won't take on plain wood, so a short bridge of a third variety goes in between."
-  tab = open_game(second_winter())
+  tab = open_game(well_fed_winter())
   tab.click("Pick up Moonglass")
   expect tab.texts(css(".note-card .traits")) == ["Delicate · vigor 2 · 10 sap for an apple"]
   expect tab.is_visible("Knits with Pearmain, Glass and Russet wood.")
@@ -174,9 +160,7 @@ test "so does Space, however long it's held" {
 }
 
 test "a phone opens a plan at its gravest news" {
-  var game = helpers.advised_game(0, 5)
-  game.begin_winter()
-  tab = open_phone(game, 320)
+  tab = open_phone(winter_after_advice(0, 5), 320)
   tab.tap("Take a cutting of Thunderhead")
   tab.tap(marker(1))
   expect is_in_sight(tab, css(".effects li", text: "Bellringer loses its last tip"))
@@ -194,7 +178,7 @@ test "with only the trunk left, there's nowhere to graft a twig" {
 
 test "a twig's card speaks of dashed markers just when there are some" {
   // The tree is cut back to one limb, which is then kept, cut off or grafted over.
-  var game = second_winter()
+  var game = well_fed_winter()
   expect game.work(:prune(2)) and game.work(:prune(3))
   expect game.work(
     each(
@@ -218,7 +202,7 @@ test "a twig's card speaks of dashed markers just when there are some" {
 test "a twig's card speaks of keeping a fork's branches just when there's a fork" {
   // Every tip is the last of its variety, and A is either a fork or a tip.
   is_forked = each(true, false)
-  var game = second_winter()
+  var game = well_fed_winter()
   expect game.work(:graft(2, :satchel, none)) and game.work(:graft(3, :lamplighter, none))
   expect game.work(:graft(if is_forked { 4 } else { 1 }, :thunderhead, none))
   tab = open_game(game)

@@ -1,6 +1,7 @@
 import json
 import test_tabs { css, open_tab }
-import ./page_helpers { first_winter, marker, open_game, tend }
+import ./helpers { first_winter, play_year }
+import ./page_helpers { marker, open_game, tend }
 
 with test_tabs
 
@@ -34,8 +35,7 @@ test "whatever closes a card, it stays closed when it would make sense again" {
     expect closing.work(:graft(1, :satchel, none))
   } else {
     closing.ripen()
-    opening.ripen()
-    opening.begin_winter()
+    play_year(edit opening, [])
   }
 
   is_hidden = each(false, true)

@@ -1,6 +1,6 @@
 import test_tabs { BrowserTab, css }
-import ./helpers
-import ./page_helpers { first_winter, graft, marker, open_game }
+import ./helpers { first_winter, places_of, winter_after_advice }
+import ./page_helpers { graft, marker, open_game }
 
 with test_tabs
 
@@ -65,10 +65,9 @@ fn sap_shown(tab: BrowserTab, place: Place) -> Int {
 test "every card agrees with the numbers on the tree" {
   set_time_limit(120s)
 
-  var game = helpers.advised_game(2, each(0, 4))
-  game.begin_winter()
+  game = winter_after_advice(2, each(0, 4))
   tab = open_game(game)
-  places = helpers.places_of(game.tree()).filter(place => place != trunk)
+  places = places_of(game.tree()).filter(place => place != trunk)
   for place in places {
     tab.click(marker(place))
     sap = sap_shown(tab, place)

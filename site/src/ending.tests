@@ -1,10 +1,10 @@
 import json
-import test_tabs { css, open_blank_tab }
+import test_tabs { css }
 import ./advice
 import ./garden
+import ./helpers { advised_game, first_winter, play_year, winter_after_advice }
+import ./page_helpers { do_job, grow, open_game, open_saved, saved_game, tend }
 import ./varieties
-import ./helpers { advised_game }
-import ./page_helpers { do_job, first_winter, grow, open_game, saved_game, tend }
 
 with test_tabs
 
@@ -30,10 +30,7 @@ test "a tree can be brought to all twelve through the page alone" {
 
 test "a neglected tree ends after twelve years with no ribbon" {
   var neglected = first_winter()
-  for _ in 0..11 {
-    neglected.ripen()
-    neglected.begin_winter()
-  }
+  for _ in 0..11 { play_year(edit neglected, []) }
 
   tab = open_game(neglected)
   grow(tab)
@@ -47,8 +44,7 @@ test "a neglected tree ends after twelve years with no ribbon" {
 test "the last word counts the years of a win, or else all that was ever tasted" {
   expect open_game(advised_game(2, 6)).has_text(css(".last-word"), "It took you 6 years.")
 
-  var felled = advised_game(2, 2)
-  felled.begin_winter()
+  var felled = winter_after_advice(2, 2)
   for limb in 1..=3 { expect felled.work(:prune(limb)) }
   while not felled.is_over() {
     felled.begin_winter()
@@ -74,9 +70,7 @@ test "starting again asks first, and declining keeps the tree" {
 
 test "a saved game that breaks the rules isn't played" {
   saved = json.encode(advised_game(2, 2))
-  tab = open_blank_tab()
-  tab.store(:local, "game", saved.replace(`"wood":"plain"`, `"wood":"moonglass"`))
-  tab.visit("/")
+  tab = open_saved(saved.replace(`"wood":"plain"`, `"wood":"moonglass"`))
   expect tab.is_visible("The saved tree couldn't be read, so here's a new one.")
   expect tab.texts(css(".notebook h2")) == ["Winter, year 1 of 12"]
 }
@@ -84,9 +78,7 @@ test "a saved game that breaks the rules isn't played" {
 test "a saved game whose first autumn has 65535 sap isn't played" {
   saved = json.encode(advised_game(1, 1))
   expect saved.contains(`"from_roots":80`)
-  tab = open_blank_tab()
-  tab.store(:local, "game", saved.replace(`"from_roots":80`, `"from_roots":65535`))
-  tab.visit("/")
+  tab = open_saved(saved.replace(`"from_roots":80`, `"from_roots":65535`))
   expect tab.is_visible("The saved tree couldn't be read, so here's a new one.")
   expect tab.texts(css(".notebook h2")) == ["Winter, year 1 of 12"]
 }

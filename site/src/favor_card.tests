@@ -1,7 +1,7 @@
 import json
-import test_tabs { BrowserTab, css, open_blank_tab, open_tab }
-import ./helpers { third_winter }
-import ./page_helpers { do_job, first_winter, grow, marker, open_game, plan, purse }
+import test_tabs { BrowserTab, css, open_tab }
+import ./helpers { first_winter, seventh_winter, third_winter }
+import ./page_helpers { do_job, grow, marker, open_game, open_saved, plan, purse }
 
 with test_tabs
 
@@ -85,9 +85,7 @@ test "two tabs can't both spend the last favor" {
 }
 
 test "a game that was saved before there were favors opens with those that it earned" {
-  tab = open_blank_tab()
-  tab.store(:local, "game", helpers.seventh_winter)
-  tab.visit("/")
+  tab = open_saved(seventh_winter)
   expect purse(tab) == "4 days left, 1 favor, 160 sap"
   expect tab.texts(css(".requests .asked b")) == ["Inkwell", "Moonglass"]
   expect tallies(tab) == ["1 of 2", "0 of 1"]

@@ -1,9 +1,8 @@
 import json
 import random
 import ./game { Game }
-import ./garden { Garden }
 import ./harvest
-import ./helpers { play_year, second_winter, third_winter }
+import ./helpers { first_winter, play_year, second_winter, third_winter }
 import ./jobs { Job }
 
 fn apples_asked(game: Game) -> List<Int> {
@@ -11,7 +10,7 @@ fn apples_asked(game: Game) -> List<Int> {
 }
 
 test "a new tree has no favors, and a request earns none until it's picked" {
-  var game = Game(Garden { seed: 1 })
+  var game = first_winter()
   expect game.favors() == 0 and not game.buy(:hand) and not game.buy(:compost)
   game = second_winter()
   expect game.work(:prune(10)) and game.favors() == 0

@@ -1,14 +1,8 @@
 import ./frame
-
-fn new_game() -> Game { Game(Garden { seed: 1 }) }
-
-fn pass_year(edit game: Game) {
-  game.ripen()
-  game.begin_winter()
-}
+import ./helpers { first_winter, play_year }
 
 test "a winter has four days, and undo gives one back" {
-  var game = new_game()
+  var game = first_winter()
   for place in [4, 5, 6, 7] { expect game.work(:prune(place)) }
   expect not game.work(:prune(8))
   game.undo()
@@ -16,23 +10,23 @@ test "a winter has four days, and undo gives one back" {
 }
 
 test "a gift is grafted once, and gives cuttings after a summer" {
-  var game = new_game()
+  var game = first_winter()
   twig = game.basket()[0]
   expect game.work(:graft(4, twig, none)) and not game.work(:graft(5, twig, none))
   expect not game.basket().has(twig) and game.cuttings() == []
-  pass_year(edit game)
+  play_year(edit game, [])
   expect game.work(:graft(5, twig, none)) and game.work(:graft(6, twig, none))
 }
 
 test "a twig or a bridge that nobody has brought can't be used" {
-  var game = new_game()
+  var game = first_winter()
   expect not game.work(:graft(4, :thunderhead, none))
   expect not game.work(:graft(4, game.basket()[0], :thunderhead))
   expect game.work(:graft(4, game.basket()[0], :plain))
 }
 
 test "a gift still serves as a bridge once it has been grafted, and bridging doesn't use it up" {
-  var game = new_game()
+  var game = first_winter()
   expect game.basket() == [:lamplighter, :satchel, :ladybird]
   expect game.work(:graft(5, :ladybird, :lamplighter))
   expect game.basket() == [:lamplighter, :satchel]
@@ -43,26 +37,26 @@ test "a gift still serves as a bridge once it has been grafted, and bridging doe
 }
 
 test "a splice uses up a gift as any graft does, and needs wood that the gardener has" {
-  var game = new_game()
+  var game = first_winter()
   expect not game.work(:splice(1, :thunderhead, none))
   expect not game.work(:splice(1, :satchel, :thunderhead))
   expect game.work(:splice(1, :satchel, :plain)) and game.days_left() == 3
   expect game.basket() == [:lamplighter, :ladybird]
   expect not game.work(:splice(2, :satchel, none)) and not game.work(:graft(2, :satchel, none))
   game.undo()
-  expect game == new_game()
+  expect game == first_winter()
 }
 
 test "wood that's only in a fork gives cuttings and is asked for, and isn't brought again" {
-  var game = new_game()
+  var game = first_winter()
   expect game.work(:splice(1, :ladybird, none))
-  pass_year(edit game)
+  play_year(edit game, [])
   expect game.cuttings() == [:ladybird] and not game.basket().has(:ladybird)
   expect game.requests() == [Request { variety: :ladybird, wanted: 1 }]
 }
 
 test "nothing can be done in autumn, and a harvest isn't picked twice" {
-  var game = new_game()
+  var game = first_winter()
   expect game.work(:prune(4))
   game.ripen()
   picked = game
@@ -73,10 +67,10 @@ test "nothing can be done in autumn, and a harvest isn't picked twice" {
 }
 
 test "the game ends with its twelfth autumn" {
-  var game = new_game()
-  for _ in 0..11 { pass_year(edit game) }
+  var game = first_winter()
+  for _ in 0..11 { play_year(edit game, []) }
   expect game.year() == 12 and not game.is_over()
-  pass_year(edit game)
+  play_year(edit game, [])
   expect game.is_over() and not game.is_winter and not game.is_won() and game.tasted() == []
 }
 
@@ -106,8 +100,8 @@ test "whatever is done, the harvest is the forecast and the game reads back" (
 }
 
 test "a saved game with a thirteenth winter isn't loaded" {
-  var game = new_game()
-  for _ in 0..12 { pass_year(edit game) }
+  var game = first_winter()
+  for _ in 0..12 { play_year(edit game, []) }
   saved = json.encode(game)
   expect json.try_decode<Game>(saved) == game
   expect json.try_decode<Game>(saved.replace(`"is_winter":false`, `"is_winter":true`)) is none
@@ -121,7 +115,7 @@ test "a game that's really played reads back after every move" (
   var game = Game(garden)
   for picks in winters[..min(winters.size, 3)] {
     for pick in picks[..min(picks.size, days_per_winter)] {
-      jobs = possible_jobs(game, 1 + Int(pick) % (frame.place_count - 1))
+      jobs = every_job_at(game, 1 + Int(pick) % (frame.place_count - 1))
       if jobs.is_empty() { continue }
       expect game.work(jobs[Int(pick) / frame.place_count % jobs.size])
       expect json.try_decode<Game>(json.encode(game)) == game
@@ -133,7 +127,9 @@ test "a game that's really played reads back after every move" (
   }
 }
 
-fn possible_jobs(game: Game, place: frame.Place) -> List<Job> {
+// Every job that can be done in one place, with any bridge at all, even one that the page never
+// offers.
+fn every_job_at(game: Game, place: frame.Place) -> List<Job> {
   var jobs: List<Job> = [:tie(place), :untie(place), :prune(place)]
   for twig in game.twigs() {
     jobs.extend([Job.graft(place, twig, none), :splice(place, twig, none)])

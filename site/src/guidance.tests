@@ -1,10 +1,9 @@
 import json
 import test_tabs { BrowserTab, css, open_tab, wait }
 import ./advice
-import ./helpers { advised_game, near_win_in, third_winter }
+import ./helpers { first_winter, near_win_in, third_winter, winter_after_advice }
 import ./page_helpers {
-  ask_button, do_job, first_winter, graft, grow, keep_box, marker, open_game, plan, purse,
-  saved_game, tend,
+  ask_button, do_job, graft, grow, keep_box, marker, open_game, plan, purse, saved_game, tend,
 }
 
 with test_tabs
@@ -207,8 +206,7 @@ test "while a plain job would help, that's still what he suggests" {
 
 test "his plan has the bridge and the tick that he means, whatever plan it replaces" {
   // In this second winter, the obvious jobs run out with a day left.
-  var game = advised_game(1, 1)
-  game.begin_winter()
+  var game = winter_after_advice(1, 1)
   while advice.best_obvious_job(game) is some(job) { expect game.work(job) }
   tab = open_game(game)
 

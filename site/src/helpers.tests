@@ -1,3 +1,4 @@
+// Sample trees and games, and helpers that need no page. Those that do are in page_helpers.tests.
 import random
 import ./advice
 import ./frame { Place }
@@ -68,6 +69,13 @@ pub fn advised_game(seed: u32, years: Int, is_thorough: Bool = false) -> Game {
   game
 }
 
+// The winter that follows some years of taking the neighbor's obvious jobs.
+pub fn winter_after_advice(seed: u32, years: Int) -> Game {
+  var game = advised_game(seed, years)
+  game.begin_winter()
+  game
+}
+
 // The winter after some years of grafting twigs on tips at random, which leaves many starving.
 pub fn careless_game(seed: u32, years: Int) -> Game {
   var game = Game(Garden { seed }), dice = random.new(seed)
@@ -80,8 +88,7 @@ pub fn careless_game(seed: u32, years: Int) -> Game {
       expect game.work(grafts[dice.below(grafts.size)])
     }
 
-    game.ripen()
-    game.begin_winter()
+    play_year(edit game, [])
   }
 
   game
@@ -123,9 +130,29 @@ pub fn play_year(edit game: Game, jobs: [Job]) {
   game.begin_winter()
 }
 
+// It brings Lamplighter, Satchel and Ladybird, and the next brings Thunderhead and Moonglass.
+pub fn first_winter() -> Game { Game(Garden { seed: 1 }) }
+
+// The second winter, after a Ladybird was grafted in the first. At A1 or A12 it starved.
+pub fn lean_ladybird(place: Place) -> Game {
+  var game = first_winter()
+  play_year(edit game, [:graft(place, :ladybird, none)])
+  game
+}
+
+// The second winter, with the first's twigs in high places: Ladybird at A2, Satchel at B21 and
+// Lamplighter at B12.
+pub fn well_fed_winter() -> Game {
+  var game = first_winter()
+  play_year(edit game, [
+    :graft(5, :ladybird, none), :graft(16, :satchel, none), :graft(15, :lamplighter, none),
+  ])
+  game
+}
+
 // Ladybird is at A12, Satchel at B21 and Lamplighter at C11.
 pub fn second_winter() -> Game {
-  var game = Game(Garden { seed: 1 })
+  var game = first_winter()
   play_year(edit game, [
     :graft(11, :ladybird, none), :graft(16, :satchel, none), :graft(18, :lamplighter, none),
   ])
@@ -157,7 +184,7 @@ const near_win: List<List<Job>> = [
 
 // That game in one of its six winters, with the winter's jobs done.
 pub fn near_win_in(year: Int) -> Game {
-  var game = Game(Garden { seed: 1 })
+  var game = first_winter()
   for jobs in near_win[..year - 1] { play_year(edit game, jobs) }
   for job in near_win[year - 1] { expect game.work(job) }
   game

@@ -1,10 +1,11 @@
 import random
 import test_tabs { BrowserTab, css, role, wait }
 import ./game { Game }
-import ./helpers { careless_game, places_of, possible_jobs, taken_by_summer, third_winter }
-import ./page_helpers {
-  first_winter, lean_ladybird, marker, middle_of, open_game, open_phone, plan,
+import ./helpers {
+  careless_game, first_winter, lean_ladybird, places_of, possible_jobs, taken_by_summer,
+  third_winter,
 }
+import ./page_helpers { marker, middle_of, open_game, open_phone, plan }
 
 with test_tabs
 

@@ -1,9 +1,8 @@
 import random
 import test_tabs { BrowserTab, css, wait }
-import ./frame
-import ./helpers { third_winter }
+import ./helpers { lean_ladybird, third_winter }
 import ./page_helpers {
-  ask_button, is_in_sight, keep_box, lean_ladybird, marker, middle_of, open_game, open_phone, plan,
+  ask_button, is_in_sight, keep_box, marker, markers_shown, middle_of, open_game, open_phone, plan,
   saved_game,
 }
 
@@ -77,7 +76,7 @@ fn scroll_somewhere(tab: BrowserTab, edit dice: random.Rng) {
 
 // Each way to open a card from the one that's open now, if any is.
 fn openers(tab: BrowserTab, edit dice: random.Rng) -> List<Text> {
-  branches = List.filled_by(frame.place_count, marker).filter(branch => tab.count(branch) == 1)
+  branches = markers_shown(tab)
   buttons: List<Text> = ["Take a cutting of Ladybird", "Prune", "Tie down", "Never mind"]
   [branches[dice.below(branches.size)], marker(1 + dice.below(3)), ask_button()].list()
     + buttons.filter(button => tab.count(button) == 1)

@@ -1,26 +1,23 @@
-import ./garden { Garden }
-import ./helpers { advised_game }
+import ./helpers { first_winter, play_year, winter_after_advice }
 
 test "only bridges that work are offered, and none comes first where none is needed" {
-  var game = advised_game(1, 1)
-  game.begin_winter()
+  game = winter_after_advice(1, 1)
   expect game.tree().stock(1) == :plain
   expect ways_to_graft(game, 1, :moonglass).map(way => way?.family).all(it => it == :russet)
   expect not ways_to_graft(game, 1, :moonglass).is_empty()
   expect ways_to_graft(game, 1, :satchel)[0] is none
-  expect ways_to_graft(Game(Garden { seed: 1 }), frame.trunk, :satchel) == []
+  expect ways_to_graft(first_winter(), frame.trunk, :satchel) == []
 }
 
 test "a graft that would change nothing isn't offered" {
-  var game = Game(Garden { seed: 1 })
+  var game = first_winter()
   expect ways_to_graft(game, 5, :ladybird) == [none, :lamplighter]
   expect game.work(:graft(5, :ladybird, none))
   expect ways_to_graft(game, 5, :ladybird) == [:lamplighter]
 }
 
 test "of the bridges that work, the one with the best joins comes first" {
-  var game = advised_game(2, 5)
-  game.begin_winter()
+  game = winter_after_advice(2, 5)
   expect game.tree().stock(1) == :plain
 
   // A codlin keeps 90% of 90%, and a pippin or a russet only 80% of 80%.
@@ -29,10 +26,8 @@ test "of the bridges that work, the one with the best joins comes first" {
 }
 
 test "a variety's last tip isn't held out, and nor is a tip of the twig's own wood" {
-  var game = Game(Garden { seed: 1 })
-  expect game.work(:graft(5, :ladybird, none))
-  game.ripen()
-  game.begin_winter()
+  var game = first_winter()
+  play_year(edit game, [:graft(5, :ladybird, none)])
   expect not for_twig(game, :satchel).any(offer => offer.place == 5)
 
   expect game.work(:graft(10, :ladybird, none))
@@ -41,8 +36,7 @@ test "a variety's last tip isn't held out, and nor is a tip of the twig's own wo
 }
 
 test "a twig gets in autumn what it was offered, and costs no variety its last tip" {
-  var game = advised_game(each(0, 1, 2), each(0, 2, 4))
-  game.begin_winter()
+  game = winter_after_advice(each(0, 1, 2), each(0, 2, 4))
   tips = game.forecast(game.tree()).crops.filter(crop => crop.variety != :plain)
   for twig in game.twigs() {
     offers = for_twig(game, twig)

@@ -1,15 +1,20 @@
+// Helpers that open a page or work one. Sample trees and games are in helpers.tests.
 import json
 import test_tabs { BoundingBox, BrowserTab, css, open_blank_tab, wait }
-import ./frame { Place }
+import ./frame
 import ./game { Game }
-import ./garden { Garden }
 import ./jobs { Job }
 
-pub fn open_game(game: Game, browser: Str = "tab") -> BrowserTab {
+// Opens the page on any saved text, which needn't be a game.
+pub fn open_saved(text: Str, browser: Str = "tab") -> BrowserTab {
   tab = open_blank_tab(browser: browser)
-  tab.store(:local, "game", json.encode(game))
+  tab.store(:local, "game", text)
   tab.visit("/")
   tab
+}
+
+pub fn open_game(game: Game, browser: Str = "tab") -> BrowserTab {
+  open_saved(json.encode(game), browser: browser)
 }
 
 pub fn saved_game(tab: BrowserTab) -> Game {
@@ -38,17 +43,6 @@ pub fn middle_of(box: BoundingBox) -> BoundingBox {
   BoundingBox { x: box.x + box.width / 2.0, y: box.y + box.height / 2.0, width: 1.0, height: 1.0 }
 }
 
-pub fn first_winter() -> Game { Game(Garden { seed: 1 }) }
-
-// The second winter, after a Ladybird was grafted in the first. At A1 or A12 it starved.
-pub fn lean_ladybird(place: Place) -> Game {
-  var game = first_winter()
-  expect game.work(:graft(place, :ladybird, none))
-  game.ripen()
-  game.begin_winter()
-  game
-}
-
 pub fn end_winter(tab: BrowserTab) {
   tab.click("Grow until autumn")
   if tab.is_visible("Grow anyway") { tab.click("Grow anyway") }
@@ -60,6 +54,10 @@ pub fn grow(tab: BrowserTab) {
 }
 
 pub fn marker(place: Int) -> Text { css(".marker[data-place='{place}']") }
+
+pub fn markers_shown(tab: BrowserTab) -> List<Text> {
+  List.filled_by(frame.place_count, marker).filter(branch => tab.count(branch) == 1)
+}
 
 // Plans a job such as "Prune" for a branch, and does it.
 pub fn tend(tab: BrowserTab, place: Int, job: Str) {

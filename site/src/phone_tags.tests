@@ -2,9 +2,9 @@ import json
 import test_tabs { css }
 import ./areas { crowding, square }
 import ./harvest
-import ./helpers { advised_game, careless_game, fullest_tree }
-import ./page_helpers { first_winter, open_game, open_phone }
 import ./game { Game }
+import ./helpers { advised_game, careless_game, first_winter, fullest_tree, seventh_winter }
+import ./page_helpers { open_game, open_phone }
 
 // A tag may graze the corner of the square round a marker, but keeps off its number.
 fn expect_legible(summer: Summer, is_winter: Bool) {
@@ -36,7 +36,7 @@ test "there's room even with the longest names on every tip" {
 }
 
 test "on a phone each tip's variety can be read without zooming" with test_tabs {
-  game = json.try_decode<Game>(helpers.seventh_winter) else panic("it reads")
+  game = json.try_decode<Game>(seventh_winter) else panic("it reads")
   tab = open_phone(game, 390, height: 800)
   expect tab.texts(css(".name-tag")) == [
     "Harlequin", "Foxc.", "Lamp.", "Dormouse", "Satchel", "Ladybird", "Hoarfrost", "Rosewater",

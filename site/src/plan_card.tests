@@ -3,12 +3,10 @@ import test_tabs { BrowserTab, css, role }
 import ./frame
 import ./game { Game }
 import ./helpers {
-  careless_game, places_of, play_year, possible_jobs, possible_splices, taken_by_summer,
-  third_winter,
+  careless_game, first_winter, lean_ladybird, places_of, play_year, possible_jobs, possible_splices,
+  taken_by_summer, third_winter,
 }
-import ./page_helpers {
-  first_winter, graft, grow, lean_ladybird, marker, open_game, plan, saved_game,
-}
+import ./page_helpers { graft, grow, marker, markers_shown, open_game, plan, saved_game }
 import ./varieties { Variety, twelve }
 
 with test_tabs
@@ -215,8 +213,7 @@ test "a plan names just the tips that its job really dooms or saves" {
 
 // Each branch's wood, sap and fate, and the shelf.
 fn tree_shown(tab: BrowserTab) -> List<Text> {
-  places = List.filled_by(frame.place_count, marker).filter(branch => tab.count(branch) == 1)
-  places.map(branch => tab.name_of(branch)) + tab.texts(css(".shelf li"))
+  markers_shown(tab).map(branch => tab.name_of(branch)) + tab.texts(css(".shelf li"))
 }
 
 test "a ticked plan shows the tree that it leaves, and the kept tips that it dooms or saves" {

@@ -1,7 +1,7 @@
 import json
 import test_tabs { BrowserTab, css, open_tab, wait }
-import ./helpers { advised_game, third_winter }
-import ./page_helpers { ask_button, do_job, end_winter, first_winter, open_game, purse, tend }
+import ./helpers { advised_game, first_winter, play_year, third_winter }
+import ./page_helpers { ask_button, do_job, end_winter, open_game, purse, tend }
 
 with test_tabs
 
@@ -28,8 +28,7 @@ test "a tab that slept through one winter doesn't end the next" {
   var game = first_winter()
   for place in [10, 11, 14, 15] { expect game.work(:prune(place)) }
   tab = open_game(game)
-  game.ripen()
-  game.begin_winter()
+  play_year(edit game, [])
   tab.store(:local, "game", json.encode(game), is_heard: false)
   tab.click("Grow until autumn")
   wait(3s)

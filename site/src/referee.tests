@@ -1,7 +1,7 @@
 import json { Json }
 import ./favors { Advice, Help, Spending }
 import ./game { Game }
-import ./helpers { advised_game, second_winter, third_winter }
+import ./helpers { advised_game, first_winter, second_winter, third_winter }
 
 // A game's saved fields without its claims, so that a test can tamper with them.
 data Saved {
@@ -37,12 +37,10 @@ fn Saved.pick(edit self, from_roots: u16, spent: Spending = Spending {}) {
   @is_winter = false
 }
 
-// It brings Lamplighter, Satchel and Ladybird, and its summer has 80 sap.
-fn first_winter() -> Saved { saved(Game(Garden { seed: 1 })) }
-
+// The first winter brings Lamplighter, Satchel and Ladybird, and its summer has 80 sap.
 test "an autumn is loaded only with its own year's sap" {
   from_roots: u16 = each(0, 79, 80, 81, 88, 65535)
-  var game = first_winter()
+  var game = saved(first_winter())
   game.pick(from_roots)
   expect game.loads() == (from_roots == 80)
 }
@@ -63,7 +61,7 @@ test "a winter's tree has to be the one that the last summer left" {
 }
 
 test "a day's tree has to be what its job leaves" {
-  var game = first_winter()
+  var game = saved(first_winter())
   game.force(:prune(4))
   game.force(:tie(5))
   expect game.loads()
@@ -76,7 +74,7 @@ test "a graft that kept its branches can't be passed off as one that cut them, o
     (Job.splice(1, :satchel, none), Job.graft(1, :satchel, none)),
     (Job.graft(1, :satchel, none), Job.splice(1, :satchel, none)),
   )
-  var game = first_winter()
+  var game = saved(first_winter())
   game.force(done)
   expect game.loads()
   game.days[0].job = told
@@ -95,7 +93,7 @@ test "a day can't use wood that the gardener lacks, or a gift twice" {
     (Job.splice(6, :ladybird, :harlequin), false),
     (Job.splice(6, :lamplighter, none), false),
   )
-  var game = first_winter()
+  var game = saved(first_winter())
   game.force(each(Job.graft(5, :lamplighter, none), :splice(1, :lamplighter, none)))
   game.force(job)
   expect game.loads() == is_fair
@@ -103,7 +101,7 @@ test "a day can't use wood that the gardener lacks, or a gift twice" {
 
 test "an autumn can't have wood that nobody had brought" {
   twig = each(Variety.satchel, :thunderhead)
-  var game = first_winter()
+  var game = saved(first_winter())
   game.force(:graft(5, twig, none))
   game.pick(80)
   expect game.loads() == (twig == :satchel)
@@ -111,7 +109,7 @@ test "an autumn can't have wood that nobody had brought" {
 
 test "a winter can't have a fifth job, nor its autumn a fifth new tie" {
   count = each(4, 5)
-  var game = first_winter()
+  var game = saved(first_winter())
   for place in [5, 10, 11, 14, 15][..count] { game.force(:tie(place)) }
   expect game.loads() == (count == 4)
   game.pick(80)
@@ -119,7 +117,7 @@ test "a winter can't have a fifth job, nor its autumn a fifth new tie" {
 }
 
 test "an autumn has no jobs to undo" {
-  var game = first_winter()
+  var game = saved(first_winter())
   game.pick(80)
   game.force(:prune(4))
   expect not game.loads()

@@ -1,8 +1,6 @@
 import test_tabs { css, wait }
-import ./helpers { second_winter }
-import ./page_helpers {
-  do_job, end_winter, first_winter, graft, grow, open_game, plan, requests_shown,
-}
+import ./helpers { first_winter, second_winter }
+import ./page_helpers { do_job, end_winter, graft, grow, open_game, plan, requests_shown }
 
 with test_tabs
 

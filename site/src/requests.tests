@@ -1,7 +1,9 @@
 import json
 import ./game { Game }
 import ./growth
-import ./helpers { advised_game, careless_game, play_year, second_winter, third_winter }
+import ./helpers {
+  advised_game, careless_game, first_winter, play_year, second_winter, seventh_winter, third_winter,
+}
 
 // As in "Ladybird 0 of 1".
 fn standing(game: Game) -> List<Text> {
@@ -12,7 +14,7 @@ fn standing(game: Game) -> List<Text> {
 fn filled(game: Game) -> List<Size> { rounds(game.garden, game.album).map(round => round.filled) }
 
 test "nobody asks for a twig in the winter that it's grafted" {
-  var game = Game(Garden { seed: 1 })
+  var game = first_winter()
   expect game.work(:graft(5, :ladybird, none)) and standing(game) == []
   play_year(edit game, [])
   expect standing(game).size == 1
@@ -43,7 +45,7 @@ test "the apples of all of a variety's tips count together" {
 }
 
 test "a game that was saved before there were requests has always had them" {
-  game = json.try_decode<Game>(helpers.seventh_winter) else panic("it's refused")
+  game = json.try_decode<Game>(seventh_winter) else panic("it's refused")
   expect game.album == advised_game(7, 6).album
   expect filled(game) == [0, 0, 0, 0, 1, 0]
   fifth = rounds(game.garden, game.album)[4].requests

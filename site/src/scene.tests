@@ -1,6 +1,6 @@
 import test_tabs { BoundingBox, BrowserTab, css, wait }
-import ./helpers
-import ./page_helpers { first_winter, marker, open_game }
+import ./helpers { careless_game, first_winter }
+import ./page_helpers { marker, open_game }
 
 with test_tabs
 
@@ -39,7 +39,7 @@ test "every branch and bud that Tab reaches is in sight, at any zoom and in any 
     (390, 740, 2, "tab"),
   )
 
-  tab = open_game(helpers.careless_game(2, 8))
+  tab = open_game(careless_game(2, 8))
   tab.resize(width, height)
   tab.click("Pick up Dormouse")
   zoom_in(tab, zooms)

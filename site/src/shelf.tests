@@ -1,5 +1,6 @@
 import test_tabs { css }
-import ./page_helpers { first_winter, marker, open_game }
+import ./helpers { first_winter }
+import ./page_helpers { marker, open_game }
 
 with test_tabs
 

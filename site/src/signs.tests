@@ -1,7 +1,9 @@
 import random
 import test_tabs { BrowserTab, css }
-import ./helpers { careless_game, possible_jobs, second_winter }
-import ./page_helpers { do_job, first_winter, lean_ladybird, marker, open_game, open_phone, plan }
+import ./helpers {
+  careless_game, first_winter, lean_ladybird, places_of, possible_jobs, second_winter,
+}
+import ./page_helpers { do_job, marker, open_game, open_phone, plan }
 
 with test_tabs
 
@@ -60,7 +62,7 @@ test "the tree names just the branches that the open card does" {
 
   game = careless_game(18, 8)
   tab = open_game(game)
-  for place in helpers.places_of(game.tree()) {
+  for place in places_of(game.tree()) {
     tab.press_in(marker(place), "enter")
     expect signs_shown(tab).sorted() == names_in_card(tab)
   }

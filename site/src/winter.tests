@@ -1,6 +1,6 @@
 import test_tabs { css, open_tab }
-import ./helpers
-import ./page_helpers { first_winter, graft, marker, open_game, tend }
+import ./helpers { first_winter, winter_after_advice }
+import ./page_helpers { graft, marker, open_game, tend }
 
 with test_tabs
 
@@ -50,9 +50,7 @@ test "a plan is dropped when another tab cuts off its branch" {
 }
 
 test "the heading has this year's weather and sap, and a spent sun for each job" {
-  var game = helpers.advised_game(2, 3)
-  game.begin_winter()
-  tab = open_game(game)
+  tab = open_game(winter_after_advice(2, 3))
   expect tab.is_visible("A wet summer is coming, with 124 sap.") and tab.texts(marker(0)) == ["124"]
   expect tab.count(css(".days .spent")) == 0
   tend(tab, 1, "Prune")
