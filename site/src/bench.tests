@@ -1,9 +1,30 @@
 import json
 import test_tabs { css, open_tab }
-import ./helpers { first_winter, play_year }
+import ./helpers { first_winter, play_year, well_fed_winter }
 import ./page_helpers { marker, open_game, tend }
 
 with test_tabs
+
+test "a twig on the trunk is refused with the reason, and stays in the hand" {
+  tab = open_game(well_fed_winter())
+  tab.click("Pick up Moonglass")
+  tab.click(marker(0))
+  expect tab.is_visible("The trunk stays as it is. Choose a branch.")
+  expect tab.is_visible("Where does Moonglass go?") and tab.is_visible("4 days left")
+}
+
+test "a twig that needs a bridge which the gardener lacks is refused, and the bridge is named" {
+  var game = first_winter()
+  play_year(edit game, [:graft(2, :lamplighter, none), :graft(5, :satchel, none)])
+  tab = open_game(game)
+  tab.click("Pick up Moonglass")
+  expect tab.texts(marker(6)) == ["×"]
+  tab.click(marker(6))
+  expect tab.is_visible(
+    "Moonglass won't take on Lamplighter without a Pearmain bridge, and you have none."
+  )
+  expect not tab.is_visible("Do it (1 day)")
+}
 
 test "a plan that another tab closed stays closed when that tab's move is undone" {
   tab = open_game(first_winter())

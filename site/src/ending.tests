@@ -1,9 +1,8 @@
-import json
 import test_tabs { css }
 import ./advice
 import ./garden
 import ./helpers { advised_game, first_winter, play_year, winter_after_advice }
-import ./page_helpers { do_job, grow, open_game, open_saved, saved_game, tend }
+import ./page_helpers { do_job, grow, open_game, saved_game, tend }
 import ./varieties
 
 with test_tabs
@@ -66,19 +65,4 @@ test "starting again asks first, and declining keeps the tree" {
   tab.click("Start again")
   tab.reload()
   expect tab.is_visible("4 days left")
-}
-
-test "a saved game that breaks the rules isn't played" {
-  saved = json.encode(advised_game(2, 2))
-  tab = open_saved(saved.replace(`"wood":"plain"`, `"wood":"moonglass"`))
-  expect tab.is_visible("The saved tree couldn't be read, so here's a new one.")
-  expect tab.texts(css(".notebook h2")) == ["Winter, year 1 of 12"]
-}
-
-test "a saved game whose first autumn has 65535 sap isn't played" {
-  saved = json.encode(advised_game(1, 1))
-  expect saved.contains(`"from_roots":80`)
-  tab = open_saved(saved.replace(`"from_roots":80`, `"from_roots":65535`))
-  expect tab.is_visible("The saved tree couldn't be read, so here's a new one.")
-  expect tab.texts(css(".notebook h2")) == ["Winter, year 1 of 12"]
 }

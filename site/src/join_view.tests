@@ -1,6 +1,6 @@
 import test_tabs { BrowserTab, css, open_tab }
 import ./frame
-import ./helpers { third_winter }
+import ./helpers { first_winter, third_winter, well_fed_winter }
 import ./jobs { Job }
 import ./page_helpers {
   do_job, grow, keep_box, marker, open_game, open_phone, plan, purse, saved_game, tend,
@@ -21,6 +21,30 @@ fn purpose(tab: BrowserTab) -> Text { tab.texts(css(".purpose")).join("") }
 
 fn on_shelf(tab: BrowserTab, variety: Variety) -> List<Text> {
   tab.texts(css(".shelf [data-variety={variety.name}] .fed"))
+}
+
+test "a glass goes onto plain wood by way of a russet, which is drawn between them" {
+  tab = open_game(well_fed_winter())
+  tab.click("Pick up Moonglass")
+  tab.click(marker(18))
+  expect tab.texts(css(".pieces li"))
+    == ["Plain Codlin", "fair", "Satchel Russet", "fair", "Moonglass Glass"]
+  expect tab.texts(css(".bridge option")) == ["Satchel (join 64%)"]
+  tab.click("Do it (1 day)")
+  expect tab.count(css(".wood [data-place='18'] [data-wood]")) == 3
+  for wood in [Variety.plain, :satchel, :moonglass] {
+    piece = css(".wood [data-place='18'] [data-wood={wood.name}]")
+    expect tab.attribute(piece, "fill") == "{look_of(wood).bark}"
+  }
+}
+
+test "a bridge can be chosen where none is needed" {
+  tab = open_game(first_winter())
+  tab.click("Pick up Ladybird")
+  tab.click(marker(5))
+  expect tab.texts(css(".bridge option")) == ["None (join 80%)", "Lamplighter (join 72%)"]
+  tab.type("Bridge", "Lamplighter (join 72%)")
+  expect tab.texts(css(".effects li")) == ["Ladybird won't bear yet 6/7"]
 }
 
 test "the plan, the tree and the shelf follow the box at once, both ways" {

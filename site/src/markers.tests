@@ -92,6 +92,25 @@ test "the key and the almanac explain the mark" {
   expect tab.has_text(css(".lessons"), "will wither in the coming summer is crossed out in black.")
 }
 
+test "Enter on a branch only plans the graft" {
+  tab = open_game(first_winter())
+  tab.click("Pick up Ladybird")
+  tab.press_in(marker(1), "enter")
+  expect tab.texts(css(".days small")) == ["4 days left"]
+  expect tab.is_visible("Plain fork A comes off, with the 4 branches on it.")
+}
+
+test "so does Space, however long it's held" {
+  tab = open_game(first_winter())
+  tab.click("Pick up Ladybird")
+  tab.focus(marker(1))
+  tab.key_down("space")
+  tab.key_repeat("space")
+  tab.key_up("space")
+  expect tab.texts(css(".days small")) == ["4 days left"]
+  expect tab.is_visible("Plain fork A comes off, with the 4 branches on it.")
+}
+
 test "a click reaches a branch that another's tooltip covers" {
   tab = open_game(third_winter())
   tab.resize(1366, 768)

@@ -4,14 +4,67 @@ import ./frame
 import ./game { Game }
 import ./helpers {
   careless_game, first_winter, lean_ladybird, places_of, play_year, possible_jobs, possible_splices,
-  taken_by_summer, third_winter,
+  taken_by_summer, third_winter, well_fed_winter, winter_after_advice,
 }
-import ./page_helpers { graft, grow, marker, markers_shown, open_game, plan, saved_game }
+import ./page_helpers {
+  graft, grow, is_in_sight, marker, markers_shown, open_game, open_phone, plan, saved_game,
+}
 import ./varieties { Variety, twelve }
 
 with test_tabs
 
 const only_withering = "Ladybird is left with only withering tips"
+
+test "a plan warns of a variety that it would cut off" {
+  tab = open_game(first_winter())
+  graft(tab, "Ladybird", 5)
+  tab.click("Pick up Satchel")
+  tab.click(marker(1))
+  expect tab.is_visible("Plain fork A comes off, with the 4 branches on it.")
+  expect tab.texts(css(".effects li")) == ["Ladybird loses its last tip", "Satchel will bear 13/5"]
+}
+
+test "a plan warns that a vigorous twig would rob a delicate one" {
+  var game = first_winter()
+  expect game.work(:graft(5, :ladybird, none)) and game.work(:graft(4, :lamplighter, none))
+  tab = open_game(game)
+
+  // The limb has 18 units. Ladybird pulls 3 × 9 against Lamplighter's 5 × 5, or Satchel's 7 × 5.
+  tab.click("Pick up Satchel")
+  tab.click(marker(4))
+  expect tab.texts(css(".effects li"))
+    == ["Lamplighter loses its last tip", "Satchel will bear 10/5"]
+  expect tab.is_visible("Sap at the best-fed tips: Ladybird\u{a0}−2.")
+}
+
+test "a second, hungrier tip of a variety is no news" {
+  tab = open_game(well_fed_winter())
+  tab.click("Take a cutting of Lamplighter")
+  tab.click(marker(19))
+  expect tab.is_visible("None of the twelve would gain or lose sap at its best-fed tip.")
+}
+
+test "a plan gives the gravest news first, and a gain with its sign" {
+  var game = first_winter()
+  expect game.work(:graft(5, :satchel, none)) and game.work(:graft(4, :ladybird, none))
+  tab = open_game(game)
+
+  // The limb has 18 units, of which Satchel gets 14. Alone, it would have all of the limb's 16.
+  tab.click(marker(4))
+  tab.click("Prune")
+  expect tab.is_visible("Sap at the best-fed tips: Satchel\u{a0}+2.")
+  tab.click("Never mind")
+  tab.click("Pick up Lamplighter")
+  tab.click(marker(4))
+  expect tab.texts(css(".effects li b")) == ["Ladybird", "Lamplighter"]
+}
+
+test "a phone opens a plan at its gravest news" {
+  tab = open_phone(winter_after_advice(0, 5), 320)
+  tab.tap("Take a cutting of Thunderhead")
+  tab.tap(marker(1))
+  expect is_in_sight(tab, css(".effects li", text: "Bellringer loses its last tip"))
+}
 
 test "a first lean summer is only called starving" {
   tab = open_game(first_winter())

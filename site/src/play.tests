@@ -1,7 +1,7 @@
 import json
 import test_tabs { BrowserTab, css, open_tab, wait }
 import ./helpers { advised_game, first_winter, play_year, third_winter }
-import ./page_helpers { ask_button, do_job, end_winter, open_game, purse, tend }
+import ./page_helpers { ask_button, do_job, end_winter, open_game, open_saved, purse, tend }
 
 with test_tabs
 
@@ -136,15 +136,6 @@ test "a game goes on in a browser that can't save it" {
   expect tab.is_visible("Your changes couldn't be saved on this device.")
 }
 
-test "a saved game that can't be read is set aside by a new tree, and not erased" {
-  tab = open_tab("/")
-  tab.store(:local, "game", "a later version's game")
-  expect tab.texts(css(".alert")) == [same_tree]
-  tab.click("New tree")
-  expect tab.stored(:local, "game.unread") == "a later version's game"
-  expect tab.count(css(".alert")) == 0
-}
-
 test "a spring that's cut short doesn't last for ever" {
   tab = open_game(first_winter())
   end_winter(tab)
@@ -160,6 +151,30 @@ const new_tree = "The saved tree couldn't be read, so here's a new one."
 
 const same_tree =
   "Another tab saved a game that this page can't read, so here's your tree as it was."
+
+test "a saved game that breaks the rules isn't played" {
+  text = json.encode(advised_game(2, 2))
+  tab = open_saved(text.replace(`"wood":"plain"`, `"wood":"moonglass"`))
+  expect tab.is_visible(new_tree)
+  expect tab.texts(css(".notebook h2")) == ["Winter, year 1 of 12"]
+}
+
+test "a saved game whose first autumn has 65535 sap isn't played" {
+  text = json.encode(advised_game(1, 1))
+  expect text.contains(`"from_roots":80`)
+  tab = open_saved(text.replace(`"from_roots":80`, `"from_roots":65535`))
+  expect tab.is_visible(new_tree)
+  expect tab.texts(css(".notebook h2")) == ["Winter, year 1 of 12"]
+}
+
+test "a saved game that can't be read is set aside by a new tree, and not erased" {
+  tab = open_tab("/")
+  tab.store(:local, "game", "a later version's game")
+  expect tab.texts(css(".alert")) == [same_tree]
+  tab.click("New tree")
+  expect tab.stored(:local, "game.unread") == "a later version's game"
+  expect tab.count(css(".alert")) == 0
+}
 
 test "another tab's unreadable game leaves this tree as it was, and the page says so" {
   tab = open_game(third_winter())

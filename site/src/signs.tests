@@ -1,8 +1,6 @@
 import random
 import test_tabs { BrowserTab, css }
-import ./helpers {
-  careless_game, first_winter, lean_ladybird, places_of, possible_jobs, second_winter,
-}
+import ./helpers { careless_game, first_winter, lean_ladybird, places_of, possible_jobs, second_winter }
 import ./page_helpers { do_job, marker, open_game, open_phone, plan }
 
 with test_tabs
