@@ -1,6 +1,5 @@
 // The rules in words, and a card for each of the twelve.
 import ./apple_view { AppleIcon }
-import ./basket { Name, Traits }
 import ./family_ring { FamilyRing }
 import ./favors { compost_sap }
 import ./game { days_per_winter }
@@ -8,6 +7,7 @@ import ./joins { Join }
 import ./lore
 import ./play
 import ./varieties { Variety, twelve }
+import ./variety_view { Name, Traits }
 import ./words
 
 pub view Almanac() {

@@ -6,7 +6,7 @@ import widgets/toasts
 import widgets/tooltips
 import ./album { Album }
 import ./almanac { Almanac }
-import ./autumn { Autumn, Growing }
+import ./autumn { Growing, Harvest }
 import ./bench
 import ./ending
 import ./game { Game }
@@ -99,7 +99,7 @@ view Yard() {
       match play.season {
         :winter => <Winter/>
         :spring | :summer => <Growing/>
-        :autumn => <Autumn/>
+        :autumn => <Harvest/>
       }
     </aside>
     <Shelf/>

@@ -24,7 +24,7 @@ pub view Growing() {
   </div>
 }
 
-pub view Autumn() {
+pub view Harvest() {
   // The button at the foot takes the focus, which on a small screen scrolls past the harvest.
   task show_top { Window.scroll_into_view("harvest-heading") }
 

@@ -1,7 +1,9 @@
 import test_tabs { css, wait }
 import ./advice
 import ./helpers { advised_game, first_winter, winter_after_advice }
-import ./page_helpers { end_winter, graft, grow, is_in_sight, marker, open_game, open_phone, outline_of_focus }
+import ./page_helpers {
+  end_winter, graft, grow, is_in_sight, marker, open_game, open_phone, outline_of_focus,
+}
 
 with test_tabs
 

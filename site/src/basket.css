@@ -10,10 +10,7 @@ button:disabled { opacity: 0.5 }
 .about { display: grid; line-height: 1.25 }
 .about small { color: var(--faded-ink); font-size: 0.8rem }
 .about q { font-style: italic }
-
-.name { font: 700 1.08rem var(--font-heading) }
-.family { color: var(--faded-ink); font-family: var(--font-heading); font-style: italic }
-.traits, .kin { font-size: 0.88rem }
+.kin { font-size: 0.88rem }
 
 .cuttings { display: grid; grid-template-columns: repeat(auto-fill, minmax(4.3rem, 1fr)); gap: 0.2rem 0 }
 .cuttings h4 { grid-column: 1 / -1 }

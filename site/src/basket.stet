@@ -1,5 +1,4 @@
 // The twigs that can be grafted this winter.
-import icons { Icon }
 import ./apple_view { AppleIcon }
 import ./bench
 import ./frame
@@ -9,6 +8,7 @@ import ./lore
 import ./note_card { NoteCard }
 import ./play
 import ./varieties { Variety }
+import ./variety_view { Name, Traits }
 import ./words
 
 pub view Basket(game: Game) {
@@ -50,30 +50,6 @@ pub view Cuttings(game: Game) {
       }
     </section>
   }
-}
-
-pub view Name(variety: Variety, is_wish: Bool) {
-  <b class="name">{variety.label}</b>
-  <span class="family">" {variety.family.label} "</span>
-  if is_wish {
-    <span class="wish" role="img" aria-label="most wanted"><Icon name={icons.heart}/></span>
-  }
-}
-
-fn temper(variety: Variety) -> Str {
-  if variety.is_delicate() {
-    "Delicate"
-  } else if variety.is_vigorous() {
-    "Vigorous"
-  } else {
-    "Steady"
-  }
-}
-
-pub view Traits(variety: Variety) {
-  <span class="traits">
-    "{temper(variety)} · vigor {variety.vigor} · {variety.thirst} sap for an apple"
-  </span>
 }
 
 pub view TwigCard(twig: Variety) {

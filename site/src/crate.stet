@@ -1,9 +1,9 @@
 // One autumn's harvest, with a label for each variety.
 import ./apple_view { AppleIcon }
-import ./basket { Name }
 import ./lore
 import ./report { Picking, Report }
 import ./varieties { Variety }
+import ./variety_view { Name }
 import ./words
 
 pub view Crate(report: Report, wishes: List<Variety>) {

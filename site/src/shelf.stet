@@ -22,7 +22,7 @@ pub view Shelf() {
     </p>
     <ul>
       for variety in twelve {
-        <Spot
+        <ShelfApple
           variety={variety}
           best={bench.summer.best(variety)}
           is_tasted={play.tasted.has(variety)}
@@ -33,7 +33,7 @@ pub view Shelf() {
   </section>
 }
 
-view Spot(variety: Variety, best: Crop?, is_tasted: Bool, is_wish: Bool) {
+view ShelfApple(variety: Variety, best: Crop?, is_tasted: Bool, is_wish: Bool) {
   <li class.tasted={is_tasted} data-variety={variety.name}>
     <AppleIcon variety={variety}/>
     <span class="label">{variety.label}</span>
