@@ -43,6 +43,12 @@ table Part | title: Str {
   almanac  | "Almanac"
 }
 
+table warning_of(source: play.Source) -> Str? {
+  :saved_game => none
+  :new_tree => "The saved tree couldn't be read, so here's a new one."
+  :kept_tree => "Another tab saved a game that this page can't read, so here's your tree as it was."
+}
+
 var part = Part.backyard
 
 view Page() {
@@ -68,14 +74,8 @@ view Page() {
         <Icon name={icons.shovel}/>"New tree"
       </button>
     </header>
-    if play.was_unreadable {
-      <p class="alert warning" role="alert">
-        if play.is_stand_in {
-          "The saved tree couldn't be read, so here's a new one."
-        } else {
-          "Another tab saved a game that this page can't read, so here's your tree as it was."
-        }
-      </p>
+    if warning_of(play.source) is some(warning) {
+      <p class="alert warning" role="alert">{warning}</p>
     }
     <main>
       <tabs.Panel id="parts">

@@ -6,7 +6,7 @@ import ./growth
 import ./harvest { Summer }
 import ./jobs { Job }
 import ./looks { look_of }
-import ./note_card { NoteCard }
+import ./note_card { CardButtons, NoteCard }
 import ./play
 import ./sap
 import ./words
@@ -15,14 +15,14 @@ pub view BranchCard(summer: Summer, place: Place) {
   <NoteCard title={words.branch(summer.tree, place)}>
     <p class="prospects">{prospects(summer, place)}</p>
     if place != trunk {
-      <div id="card-buttons" class="row">
+      <CardButtons>
         <JobButton job={:prune(place)}><Icon name={icons.scissors}/>"Prune"</JobButton>
         if summer.tree.branches[place]?.is_tied == true {
           <JobButton job={:untie(place)}><Icon name={icons.arrow_up}/>"Untie"</JobButton>
         } else if summer.tree.is_tip(place) {
           <JobButton job={:tie(place)}><Icon name={icons.weight}/>"Tie down"</JobButton>
         }
-      </div>
+      </CardButtons>
       <Shares summer={summer} fork={below(place)} chosen={place}/>
     }
   </NoteCard>

@@ -3,6 +3,7 @@ import browser
 import icons { Icon }
 import ./bench
 
+// It comes into sight as it opens, and so do any `CardButtons` among its children.
 pub view NoteCard(title: Str, children: view()) {
   // A tick or a bridge never shortens the card, or a page that's scrolled to its foot would slip.
   var least_height = 0.0
@@ -34,4 +35,9 @@ pub view NoteCard(title: Str, children: view()) {
     </header>
     children()
   </section>
+}
+
+// The row of buttons that a card brings into sight. A card has at most one.
+pub view CardButtons(children: view(), ...div) {
+  <div id="card-buttons" class="row" ...>children()</div>
 }

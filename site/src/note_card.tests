@@ -1,7 +1,10 @@
 import random
 import test_tabs { BrowserTab, css, wait }
 import ./helpers { lean_ladybird, third_winter }
-import ./page_helpers { ask_button, is_in_sight, keep_box, marker, markers_shown, middle_of, open_game, open_phone, plan, saved_game }
+import ./page_helpers {
+  ask_button, is_in_sight, keep_box, marker, markers_shown, middle_of, open_game, open_phone, plan,
+  saved_game,
+}
 
 with test_tabs
 

@@ -5,7 +5,7 @@ import ./changes { Change, Effects, Line }
 import ./frame
 import ./jobs { Job }
 import ./join_view { Joinery }
-import ./note_card { NoteCard }
+import ./note_card { CardButtons, NoteCard }
 import ./play
 import ./requests { Request }
 import ./tree { Tree }
@@ -20,10 +20,10 @@ pub view PlanCard(job: Job) {
     if job is :graft(place, _, _) and bench.summer.crop_at(place)?.apples() == 0 {
       <p class="slight">"To feed it, you could go on to prune or tie down a branch near it."</p>
     }
-    <div id="card-buttons" class="row decide">
+    <CardButtons class="decide">
       <button class="primary" autofocus on.click={bench.carry_out()}>"Do it (1 day)"</button>
       <button class="ghost" on.click={bench.step_back()}>"Never mind"</button>
-    </div>
+    </CardButtons>
   </NoteCard>
 }
 

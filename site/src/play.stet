@@ -22,13 +22,15 @@ tested claim @passing is none or ripen.running
 
 live saved = storage.slot("game", @first_game)
 
-// The tree is a new one, in place of a game that couldn't be read when the page opened. If another
-// tab saves such a game later, the slot keeps the tree that it had.
-pub var is_stand_in = @saved.is_unreadable
-live other_tabs = storage.watch("game", on.outside_change: @is_stand_in = false)
+// Where the tree on show came from. If the saved game can't be read, a page that opens on it starts
+// a new tree, and one that was open already keeps the tree that it had.
+pub type Source = saved_game | new_tree | kept_tree
 
+var if_unreadable: Source = if @saved.is_unreadable { :new_tree } else { :kept_tree }
+live other_tabs = storage.watch("game", on.outside_change: @if_unreadable = :kept_tree)
+
+pub live source: Source = if @saved.is_unreadable { @if_unreadable } else { :saved_game }
 pub live current = @saved.value
-pub live was_unreadable = @saved.is_unreadable
 pub live season: Season = if @current.is_winter { :winter } else { @passing else :autumn }
 
 // This year's summer, which in winter is still a forecast.
