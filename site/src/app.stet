@@ -45,8 +45,8 @@ table Part | title: Str {
 
 table warning_of(source: play.Source) -> Str? {
   :saved_game => none
-  :new_tree => "The saved tree couldn't be read, so here's a new one."
-  :kept_tree => "Another tab saved a game that this page can't read, so here's your tree as it was."
+  :new_tree   => "The saved tree couldn't be read, so here's a new one."
+  :kept_tree  => "Another tab saved a game that this page can't read, so here's your tree as it was."
 }
 
 var part = Part.backyard

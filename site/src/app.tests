@@ -1,7 +1,10 @@
 import random
 import test_tabs { BrowserTab, css, open_tab, wait }
 import ./helpers { advised_game, first_winter, third_winter, winter_after_advice }
-import ./page_helpers { ask_button, end_winter, grow, is_in_sight, marker, markers_shown, open_game, open_phone, outline_of_focus }
+import ./page_helpers {
+  ask_button, end_winter, grow, is_in_sight, marker, markers_shown, open_game, open_phone,
+  outline_of_focus,
+}
 
 with test_tabs
 

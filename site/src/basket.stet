@@ -54,7 +54,7 @@ pub view Cuttings(game: Game) {
 
 pub view TwigCard(twig: Variety) {
   friends = varieties.Family.all.filter(family => joins.are_kin(twig.family, family))
-  has_fork = [1, 2, 3].any(limb => play.summer.tree.is_fork(limb))
+  has_fork = frame.places_above(frame.trunk).any(limb => play.summer.tree.is_fork(limb))
 
   <NoteCard title="Where does {twig.label} go?">
     <div class="twig">

@@ -71,11 +71,7 @@ pub live mentioned: List<Place> = match @hand {
 // The other places at the same fork.
 fn rivals_of(place: Place) -> List<Place> {
   if place == frame.trunk { return [] }
-  fork = frame.below(place)
-  first = frame.first_above(fork)
-  List<Place>
-    .filled_by(frame.end_above(fork) - first, i => first + i)
-    .filter(other => other != place)
+  frame.places_above(frame.below(place)).filter(other => other != place)
 }
 
 pub fn put_down() { @wanted = :empty }

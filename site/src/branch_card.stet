@@ -57,12 +57,11 @@ fn prospects(summer: Summer, place: Place) -> Text {
 
 view Shares(summer: Summer, fork: Fork, chosen: Place) {
   arriving = summer.flow.units[fork]
-  (first, end) = (frame.first_above(fork), frame.end_above(fork))
   left_over = arriving - summer.flow.leaving(fork)
 
   <h4>"The fork below divides {arriving} sap"</h4>
   <ul class="shares">
-    for place in first..end {
+    for place in frame.places_above(fork) {
       pull = sap.pull_of(summer.tree, place) else continue
       units = summer.flow.units[place]
       <li class.chosen={place == chosen}>

@@ -1,6 +1,6 @@
 // The parts of the drawing that labels keep off.
 import ./areas { Area, square }
-import ./frame { place_count }
+import ./frame
 import ./growth
 import ./harvest { Summer }
 import ./jobs
@@ -26,8 +26,7 @@ pub fn of_limb(limb: Limb, summer: Summer) -> List<Area> {
 
 // The winter's markers at their largest, and those that a twig in the hand would add.
 pub fn of_markers(branches: [Limb], summer: Summer) -> List<Area> {
-  buds =
-    List.filled_by(place_count, place => place).filter(place => jobs.is_bud(summer.tree, place))
+  buds = frame.places.filter(place => jobs.is_bud(summer.tree, place))
   branches.map(limb => {
     is_crossed = growth.will_wither(summer, limb.place)
     square(limb.curve.end, if is_crossed { largest_cross } else { largest_marker })

@@ -11,6 +11,7 @@ pub type Place = Int where 0 <= it < place_count
 pub type Fork = Int where 0 <= it < fork_count
 
 pub const trunk: Place = 0
+pub const places: List<Place> = List.filled_by(place_count, place => place)
 
 // The place that this one grows from. The trunk is given as its own.
 pub fn below(place: Place) -> Fork {
@@ -24,6 +25,9 @@ pub fn first_above(fork: Fork) -> Place {
 }
 
 pub fn end_above(fork: Fork) -> Int { 2 * fork + 4 }
+
+// Those above the trunk are the three limbs.
+pub fn places_above(fork: Fork) -> List<Place> { places[first_above(fork)..end_above(fork)].list() }
 
 claim every fork: Fork {
   every place in 1..place_count {
@@ -93,6 +97,7 @@ pub fn name(place: Place) -> Text {
 
 expect ends.size == place_count
 expect [0, 1, 3, 4, 9, 11, 44].map(name) == ["trunk", "A", "C", "A1", "C2", "A12", "C221"]
+expect places_above(trunk) == [1, 2, 3] and places_above(21) == [44, 45]
 expect height(2) == 11 and height(4) == 5 and height(45) == 2
 
 test "a branch carries just what is reached by climbing from it" (base: Place) {

@@ -27,7 +27,7 @@ test "the wishes are three different delicate apples" (garden: Garden) {
 
 test "the first tree has ten plain tips" (garden: Garden) {
   tree = garden.first_tree()
-  expect List.filled_by(frame.place_count, place => tree.is_tip(place)).count(it => it) == 10
+  expect frame.places.count(place => tree.is_tip(place)) == 10
   expect not varieties.twelve.any(variety => tree.grows(variety))
 }
 

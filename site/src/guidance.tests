@@ -2,7 +2,9 @@ import json
 import test_tabs { BrowserTab, css, open_tab, wait }
 import ./advice
 import ./helpers { first_winter, near_win_in, third_winter, winter_after_advice }
-import ./page_helpers { ask_button, do_job, graft, grow, keep_box, marker, open_game, plan, purse, saved_game, tend }
+import ./page_helpers {
+  ask_button, do_job, graft, grow, keep_box, marker, open_game, plan, purse, saved_game, tend,
+}
 
 with test_tabs
 

@@ -16,14 +16,7 @@ pub fn plain_tree(places: [Place]) -> Tree {
   tree
 }
 
-pub fn places_of(tree: Tree) -> List<Int> {
-  var places = List<Int>()
-  for place in 0..frame.place_count {
-    if tree.has(place) { places.push(place) }
-  }
-
-  places
-}
+pub fn places_of(tree: Tree) -> List<Place> { frame.places.filter(place => tree.has(place)) }
 
 // The values that a tree is generated from.
 pub data Patchwork { woods: List<(Variety, Variety?)>, cuts: List<Place>, ties: List<Place> }
@@ -117,7 +110,7 @@ pub fn possible_splices(game: Game) -> List<Job> {
 }
 
 // The places of the branches that are gone once the summer has really been played.
-pub fn taken_by_summer(game: Game) -> List<Int> {
+pub fn taken_by_summer(game: Game) -> List<Place> {
   var played = copy game
   played.ripen()
   places_of(game.tree()).filter(place => not played.tree().has(place))

@@ -10,9 +10,9 @@ with test_tabs
 
 // The sap that the tree shows at each of these branches.
 fn sap_at(tab: BrowserTab, names: [Str]) -> List<Text> {
-  places = List<frame.Place>.filled_by(frame.place_count, place => place)
   names.map(name => {
-    place = places.first_where(it => frame.name(it) == name) else panic("it's a branch's name")
+    place =
+      frame.places.first_where(it => frame.name(it) == name) else panic("it's a branch's name")
     tab.texts(marker(place)).join("")
   })
 }

@@ -1,6 +1,6 @@
 // The shape of each branch in the drawing. The trunk stands at (0, 0).
 import ./curves { Curve, Point }
-import ./frame { Place, below, place_count, trunk }
+import ./frame { Place, below, trunk }
 import ./tree { Tree }
 import ./varieties { Variety }
 
@@ -91,9 +91,7 @@ pub fn limb_at(tree: Tree, place: Place) -> Limb? {
   }
 }
 
-pub fn limbs_of(tree: Tree) -> List<Limb> {
-  List.filled_by(place_count, place => place).filter_map(place => limb_at(tree, place))
-}
+pub fn limbs_of(tree: Tree) -> List<Limb> { frame.places.filter_map(place => limb_at(tree, place)) }
 
 pub fn Limb.width_at(self, t: F64) -> F64 {
   @end_width + (@foot_width - @end_width) * (1.0 - t).powi(2)

@@ -1,3 +1,4 @@
+import ./frame { place_count }
 import ./helpers { plain_tree }
 
 test "a grafted limb shows its stock, its bridge and its own wood, in that order" {

@@ -9,10 +9,8 @@ import ./page_helpers { marker, middle_of, open_game, open_phone, plan }
 
 with test_tabs
 
-fn marked(tab: BrowserTab) -> List<Int> {
-  List
-    .filled_by(frame.place_count, place => Int(place))
-    .filter(place => tab.is_visible(css(".marker[data-place='{place}'] .withering")))
+fn marked(tab: BrowserTab) -> List<Place> {
+  frame.places.filter(place => tab.is_visible(css(".marker[data-place='{place}'] .withering")))
 }
 
 test "a first lean summer isn't marked" {

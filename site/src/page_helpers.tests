@@ -56,7 +56,7 @@ pub fn grow(tab: BrowserTab) {
 pub fn marker(place: Int) -> Text { css(".marker[data-place='{place}']") }
 
 pub fn markers_shown(tab: BrowserTab) -> List<Text> {
-  List.filled_by(frame.place_count, marker).filter(branch => tab.count(branch) == 1)
+  frame.places.map(place => marker(place)).filter(branch => tab.count(branch) == 1)
 }
 
 // Plans a job such as "Prune" for a branch, and does it.

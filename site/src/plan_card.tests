@@ -201,7 +201,7 @@ test "a dashed marker may offer a variety's last living tip, and then the plan w
   expect tab.texts(css(".effects li")) == [only_withering, "Satchel will bear 9/5"]
 }
 
-fn tips_of(game: Game, variety: Variety) -> List<Int> {
+fn tips_of(game: Game, variety: Variety) -> List<frame.Place> {
   tree = game.tree()
   places_of(tree).filter(place => tree.is_tip(place) and tree.wood(place) == variety)
 }

@@ -1,5 +1,5 @@
 // What there is to tell of one autumn.
-import ./frame { place_count }
+import ./frame
 import ./game { Autumn }
 import ./growth
 import ./varieties { Variety, twelve }
@@ -38,8 +38,6 @@ pub fn of(autumn: Autumn, earlier: [Autumn]) -> Report {
       .sorted_by(picking => (not picking.is_first, picking.variety == :plain)),
     barren: twelve.filter(variety => summer.best(variety)?.apples() == 0),
     withered: summer.crops.filter(crop => not grown.has(crop.place)).map(crop => crop.variety),
-    shoots: List
-      .filled_by(place_count, place => grown.has(place) and not autumn.tree.has(place))
-      .count(it => it),
+    shoots: frame.places.count(place => grown.has(place) and not autumn.tree.has(place)),
   }
 }

@@ -1,7 +1,9 @@
 import json
 import ./game { Game }
 import ./growth
-import ./helpers { advised_game, careless_game, first_winter, play_year, second_winter, seventh_winter, third_winter }
+import ./helpers {
+  advised_game, careless_game, first_winter, play_year, second_winter, seventh_winter, third_winter,
+}
 
 // As in "Ladybird 0 of 1".
 fn standing(game: Game) -> List<Text> {

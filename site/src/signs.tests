@@ -1,6 +1,8 @@
 import random
 import test_tabs { BrowserTab, css }
-import ./helpers { careless_game, first_winter, lean_ladybird, places_of, possible_jobs, second_winter }
+import ./helpers {
+  careless_game, first_winter, lean_ladybird, places_of, possible_jobs, second_winter,
+}
 import ./page_helpers { do_job, marker, open_game, open_phone, plan }
 
 with test_tabs
@@ -52,7 +54,7 @@ test "on a phone the name of a doomed tip can be read, and is tied to its marker
 fn names_in_card(tab: BrowserTab) -> List<Text> {
   text = tab.texts(css(".note-card")).join(" ").replace("A stone", "").replace(",", " ")
   words = text.words().list()
-  List.filled_by(frame.place_count, frame.name).filter(name => words.has(name)).sorted()
+  frame.places.map(frame.name).filter(name => words.has(name)).sorted()
 }
 
 test "the tree names just the branches that the open card does" {
