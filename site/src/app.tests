@@ -1,10 +1,16 @@
 import random
 import test_tabs { BrowserTab, css, open_tab, wait }
-import ./helpers { advised_game, first_winter, third_winter, winter_after_advice }
+import ./frame { Place }
+import ./garden { Garden }
+import ./helpers {
+  advised_game, first_winter, places_of, play_year, third_winter, winter_after_advice,
+}
+import ./offers
 import ./page_helpers {
   ask_button, end_winter, grow, is_in_sight, marker, markers_shown, open_game, open_phone,
   outline_of_focus,
 }
+import ./varieties { Variety }
 
 with test_tabs
 
@@ -19,6 +25,64 @@ test "the tree blossoms, and then bears" {
   expect tab.count(css(".blossom")) == 1 and tab.count(css(".fruit")) == 0
   wait(3s)
   expect tab.count(css(".blossom")) == 0 and tab.count(css(".fruit")) == 1
+}
+
+// A first year goes only by the first tree and its twigs. Four of six boughs have forked, and each
+// of three twigs is one of two, which makes 15 × 8 kinds. This has one game of each.
+fn every_first_winter() -> List<Game> {
+  var kinds = Map<(List<Place>, List<Variety>), Game>()
+  for seed in 0..1500 {
+    game = Game(Garden { seed: u32(seed) })
+    kinds[(places_of(game.tree()), game.basket())] = game
+  }
+
+  expect kinds.size == 120
+  kinds.values()
+}
+
+fn green_places(game: Game, twig: Variety) -> List<Place> {
+  offers.for_twig(game, twig)
+    .filter(offer => offer.crop?.health() == :fruiting)
+    .map(offer => offer.place)
+}
+
+test "in every kind of garden, the first twig has a green marker, and bears at any of them" {
+  set_time_limit(120s)
+
+  for game in every_first_winter() {
+    twig = game.basket()[0]
+    expect twig is :harlequin | :lamplighter and not green_places(game, twig).is_empty()
+    for place in green_places(game, twig) {
+      var played = copy game
+      play_year(edit played, [offers.best_graft(game, place, twig) else panic("it takes")])
+      expect played.tasted() == [twig]
+    }
+  }
+}
+
+test "the first year in README.md goes as it says" {
+  set_time_limit(120s)
+
+  seed = each(0..12)
+  game = Game(Garden { seed: u32(seed) })
+  [twig, second, third] = game.basket() else panic("three twigs come first")
+  green = green_places(game, twig)
+  tab = open_game(game)
+  expect tab.is_visible("4 days left") and tab.texts(marker(0)) == ["80"]
+  tab.click(css(".basket button:first-of-type"))
+  expect tab.count(css(".offer [data-health=fruiting]")) == green.size
+  tab.press_in(marker(green[seed % green.size]), "enter")
+  expect tab.texts(css(".effects li"))[0].starts_with("{twig.label} will bear")
+  tab.click("Do it (1 day)")
+  expect tab.is_visible("3 days left") and tab.is_visible("1 of 12 will bear this year")
+  tab.press_in("Grow until autumn", "enter")
+  expect tab.is_visible("You haven't grafted {second.label} and {third.label}.")
+  tab.press_in("Grow anyway", "enter")
+  wait(3s)
+  expect tab.texts(css(".crate .first :is(h4, .name)")) == ["First taste", twig.label]
+  tab.click("On to winter")
+  expect tab.texts(css(".requests .asked b")) == [twig.label]
+  expect tab.texts(css(".basket .name"))[..2] == [second.label, third.label]
 }
 
 test "every page fits a phone, where a finger can graft" {
