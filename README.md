@@ -79,11 +79,11 @@ change.
 
 ### Requests and favors
 
-Each winter the neighbors ask for two of the twelve that grow on the tree, or for fewer if fewer
-grow there. Those never asked for come first, then those asked for longest ago, and ties go by the
-shelf's order. They want one apple more than the tree would bear with no job and no compost, and
-that number stays all winter. A request that the harvest fills earns a favor, and one that it misses
-costs nothing. Filling six wins a ribbon.
+Each winter the neighbors ask for two of the twelve that grow on the tree as the winter finds it, or
+for fewer if fewer grow there. Those never asked for come first, then those asked for longest ago,
+and ties go by the shelf's order. They want one apple more than the tree would bear with no job and
+no compost, and that number stays all winter. A request that the harvest fills earns a favor, and
+one that it misses costs nothing. Filling six wins a ribbon.
 
 Favors keep from year to year. In winter, each of these costs one favor and takes no day.
 
